@@ -1,0 +1,69 @@
+fn neighbors_of(map: Str, name: Str) -> Text {
+  floor = read(map)
+  desk = floor.desks.first_where(desk => desk.name == name) else panic("the desk is on the map")
+  desk.neighbors.map(other => floor.desks[other].name).sorted().join(" ")
+}
+
+fn mistake_in(map: Str) -> Text {
+  _ = read(map) catch e { return "{e.line}: {e.message}" }
+  "none"
+}
+
+test "desks that share a side are neighbors, and those that share a corner aren't" {
+  expect neighbors_of("a b c\nd e f\ng h i", "e") == "b d f h"
+  expect neighbors_of("a .\n. b", "a") == ""
+}
+
+test "neighbors reach straight across aisles, but not across gaps or blank lines" {
+  expect neighbors_of("a ~ ~ b . c", "b") == "a"
+  expect neighbors_of("a ~\n~ b\nc .", "a") == "c"
+  expect neighbors_of("\na\n\n\nb\n# a comment\nc\n\n", "b") == "c"
+}
+
+test "equipment may be listed anywhere, in any case" {
+  floor = read("Standing Desk: a1 # by the window\r\nA1 A2\r\nlamp: A1 A1\r\nspare:")
+  expect floor.desks.map(desk => desk.equipment) == [["standing desk", "lamp"], []]
+}
+
+test "a mistake is reported with its line" {
+  expect mistake_in(each("", ". ~")) == "1: the map has no desks"
+  expect mistake_in("a b\nA c") == "2: desk A is on the map twice"
+  expect mistake_in("a | b") == "1: \"|\" isn't a desk's name, a . or a ~"
+  expect mistake_in("a b\nlamp: c") == "2: desk c isn't on the map"
+  expect mistake_in("a b\n: a") == "2: the equipment's name is missing"
+  expect mistake_in("a b\nc")
+    == "2: this row has 1 cell, but the first has 2 (write . where there's no desk)"
+}
+
+type Symbol = desk | aisle | gap
+
+test "neighbors are in line, with only aisles between them" (symbols: [[Symbol; 4]; 4]) {
+  var map = "", places = List<(Int, Int)>()
+  for y, row in symbols {
+    for x, symbol in row {
+      if symbol is :desk { places.push((x, y)) }
+      map.add(match symbol {
+        :desk => "d{x}{y} "
+        :aisle => "~ "
+        :gap => ". "
+      })
+    }
+
+    map.add("\n")
+  }
+
+  if places.is_empty() { return }
+  floor = read(map)
+  for a, (ax, ay) in places {
+    for b, (bx, by) in places {
+      var obstacles = 0
+      for y in min(ay, by)..=max(ay, by) {
+        for x in min(ax, bx)..=max(ax, bx) {
+          if symbols[y][x] is not :aisle { obstacles += 1 }
+        }
+      }
+
+      expect floor.desks[a].neighbors.has(b) == ((ax == bx or ay == by) and obstacles == 2)
+    }
+  }
+}

@@ -1,0 +1,25 @@
+// What the readers of the three input files have in common.
+import unicode
+
+// Something that the office manager has to correct in a file.
+pub data Mistake { line: Int, message: Text }
+
+// Returns a name as the report will print it. A control character could redraw the report on a
+// terminal, or start a line that looks like one of the report's own, so it's refused.
+pub fn read_name(text: Str, what: Str, line: Int) -> Text {
+  name = unicode.trim(text)
+  if name.char_list().any(c => c.is_unsafe_to_print() or c is '\t' | '\n' | '\r') {
+    fail Mistake { line, message: "the {what} has a control character in it" }
+  }
+
+  if key(name).is_empty() { fail Mistake { line, message: "the {what} is missing" } }
+  name
+}
+
+// Two names mean the same thing if their keys are equal, whatever their case and spacing.
+pub fn key(name: Str) -> Text { unicode.words(unicode.name_key(name)).join(" ") }
+
+expect read_name("  Zoë Park ", "name", 1) == "Zoë Park"
+expect read_name(" ", "name", 4) fails Mistake { line: 4, message: "the name is missing" }
+expect read_name(each("a\nb", "a\tb", "a\u{1b}[2J", "a\u{202e}b"), "name", 1) fails Mistake { .. }
+expect key("Dual  Monitors") == key("dual monitors")
