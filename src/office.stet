@@ -1,0 +1,32 @@
+// Everything that the office manager supplies. Teams, people and desks are known by their positions
+// in these lists.
+import ./floor { Desk, Floor }
+
+pub table Weekday | title: Str  | short: Str {
+  monday          | "Monday"    | "Mon"
+  tuesday         | "Tuesday"   | "Tue"
+  wednesday       | "Wednesday" | "Wed"
+  thursday        | "Thursday"  | "Thu"
+  friday          | "Friday"    | "Fri"
+}
+
+pub type DayCount = Int where 0 <= it <= 5
+
+// A team is in on `day_count` days a week, which include all of `required_days`.
+pub data Team { name: Text, day_count: DayCount, required_days: List<Weekday> = [] }
+
+// Each of the `needs` is an `input.key`, like a desk's equipment.
+pub data Person { name: Text, team: Size, needs: List<Text> = [] }
+
+// Two teams that hope to be in on the same day at least once a week.
+pub data Overlap { first: Size, second: Size }
+
+pub data Office { floor: Floor, teams: List<Team>, people: List<Person>, overlaps: List<Overlap> }
+
+pub fn Office.headcount(self, team: Int) -> Int { @people.count(person => person.team == team) }
+
+pub fn suits(desk: Desk, needs: [Text]) -> Bool {
+  claim result == every item in needs { desk.equipment.has(item) }
+
+  needs.all(item => desk.equipment.has(item))
+}

@@ -1,0 +1,67 @@
+const team_header = "team,days,required,meets\n"
+const roster_header = "name,team,needs\n"
+const two_teams = [Team { name: "Design", day_count: 2 }, Team { name: "Sales", day_count: 3 }]
+
+fn team_mistake(rows: Str) -> Text {
+  _ = read_teams("{team_header}{rows}") catch e { return "{e.line}: {e.message}" }
+  "none"
+}
+
+fn roster_mistake(text: Str) -> Text {
+  _ = read_roster(text, two_teams) catch e { return "{e.line}: {e.message}" }
+  "none"
+}
+
+test "a team gives a number of days, particular weekdays or both" {
+  sheet = read_teams("{team_header}A,2,,\nB,,\"friday, MON;Fri\",\nC,3,Tue,\nRemote,0,,\n")
+  expect sheet.teams == [
+    Team { name: "A", day_count: 2 },
+    Team { name: "B", day_count: 2, required_days: [:monday, :friday] },
+    Team { name: "C", day_count: 3, required_days: [:tuesday] },
+    Team { name: "Remote", day_count: 0 },
+  ]
+}
+
+test "an overlap that both teams ask for counts once" {
+  expect read_teams("{team_header}A,1,,c; B\nB,1,,a;\nC,1,,").overlaps
+    == [Overlap { first: 0, second: 2 }, Overlap { first: 0, second: 1 }]
+}
+
+test "a spreadsheet's export is read as it is" {
+  text = "\u{feff}Team,Phone, Needs ,Name\r\nsales,12,Lamp; arm;lamp,\"Park, Zoë\"\r\n,,,\r\n\r\n"
+  expect read_roster(text, two_teams)
+    == [Person { name: "Park, Zoë", team: 1, needs: ["arm", "lamp"] }]
+}
+
+test "mistakes among the teams" {
+  expect team_mistake("") == "1: there are no teams"
+  expect team_mistake(",1,,") == "2: the team's name is missing"
+  expect team_mistake("A;B,1,,") == "2: a team's name can't have a ; in it"
+  expect team_mistake("A,1,,\n\na,1,,") == "4: team a is listed twice"
+  expect team_mistake("A,{each("", "6", "-1", "two", "99999999999999999999")},,")
+    == "2: days has to be a number from 0 to 5"
+  expect team_mistake("A,1,Mon Tue,") == "2: A requires 2 weekdays, but days is 1"
+  expect team_mistake("A,1,Sat,") == "2: \"Sat\" isn't Mon, Tue, Wed, Thu or Fri"
+  expect team_mistake("A,1,,B") == "2: there's no team called B"
+  expect team_mistake("A,1,,A") == "2: A can't meet itself"
+  expect team_mistake("\"A,1,,").starts_with("2: ")
+}
+
+test "mistakes on the roster" {
+  expect roster_mistake("") == "1: the header is missing: name,team,needs"
+  expect roster_mistake(each("name,team,need", "name,team,needs,Needs"))
+    == "1: the header needs one column called needs"
+  expect roster_mistake("{roster_header}Ann,Legal,") == "2: there's no team called Legal"
+  expect roster_mistake("{roster_header}Ann,Design,\nANN,Sales,")
+    == "3: ANN is also on line 2 (tell two people apart by an initial)"
+  expect roster_mistake("{roster_header}Ann,Design,lamp,arm")
+    == "2: this row has 4 cells, but the header has 3 (put ; between a list's items)"
+}
+
+test "every team has someone in it" {
+  sheet = read_teams("{team_header}A,1,,\nB,1,,")
+  expect sheet.check_staffed([Person { name: "Ann", team: 0 }]) fails Mistake {
+    line: 3,
+    message: "nobody on the roster is in B",
+  }
+}
