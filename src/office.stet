@@ -25,8 +25,8 @@ pub data Office { floor: Floor, teams: List<Team>, people: List<Person>, overlap
 
 pub fn Office.headcount(self, team: Int) -> Int { @people.count(person => person.team == team) }
 
-pub fn suits(desk: Desk, needs: [Text]) -> Bool {
-  claim result == every item in needs { desk.equipment.has(item) }
+pub fn Person.is_suited_by(self, desk: Desk) -> Bool {
+  claim result == every item in @needs { desk.equipment.has(item) }
 
-  needs.all(item => desk.equipment.has(item))
+  @needs.all(item => desk.equipment.has(item))
 }

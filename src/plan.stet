@@ -1,0 +1,114 @@
+// A finished plan. The searches that propose one are free to be clever, because nothing becomes a
+// Plan, and so nothing is printed, without passing the checks here.
+import ./office { Office, Team, Weekday }
+
+pub data Seat { person: Size, desk: Size }
+
+// `week` has each team's days, and `seating` has each weekday's seats.
+pub type Plan {
+  pub readonly office: Office,
+  pub readonly week: List<List<Weekday>>,
+  pub readonly seating: List<List<Seat>>,
+}
+  claim keeps_the_rules(@office, @week, @seating)
+
+// Returns none if the proposal breaks a rule.
+pub fn Plan.of(
+  take office: Office,
+  take week: List<List<Weekday>>,
+  take seating: List<List<Seat>>,
+) -> Plan? {
+  claim (result is not none) == keeps_the_rules(old office, old week, old seating)
+  claim if result is some(plan) {
+    plan.office == old office and plan.week == old week and plan.seating == old seating
+  }
+
+  if week.size != office.teams.size or seating.size != 5 { return none }
+  for index, team in office.teams {
+    if not check_days(team, week[index]) { return none }
+  }
+
+  for day in Weekday.all {
+    if not check_seats(office, week, day, seating[Int(day)]) { return none }
+  }
+
+  Plan { office, week, seating }
+}
+
+spec fn keeps_the_rules(office: Office, week: [List<Weekday>], seating: [List<Seat>]) -> Bool {
+  week.size == office.teams.size
+    and seating.size == 5
+    and (every index, team in office.teams { has_its_days(team, week[index]) })
+    and every day in Weekday.all { is_well_seated(office, week, day, seating[Int(day)]) }
+}
+
+// The team is in on every weekday that it requires, and for exactly as many days as it asked.
+spec fn has_its_days(team: Team, days: [Weekday]) -> Bool {
+  (every day in team.required_days { days.has(day) })
+    and Weekday.all.count(day => days.has(day)) == team.day_count
+}
+
+spec fn is_well_seated(office: Office, week: [List<Weekday>], day: Weekday, seats: [Seat]) -> Bool {
+  has_one_desk_each(office, week, day, seats)
+    and shares_no_desk(seats)
+    and meets_needs(office, seats)
+}
+
+// Everyone who is due in has exactly one desk, and nobody else has any.
+spec fn has_one_desk_each(
+  office: Office,
+  week: [List<Weekday>],
+  day: Weekday,
+  seats: [Seat],
+) -> Bool {
+  every index, person in office.people {
+    person.team < week.size
+      and seats.count(seat => seat.person == index)
+        == if week[person.team].has(day) { 1 } else { 0 }
+  }
+}
+
+spec fn shares_no_desk(seats: [Seat]) -> Bool {
+  every i in 0..seats.size {
+    every j in 0..i { seats[i].desk != seats[j].desk }
+  }
+}
+
+// Each seat is a real desk, with all that its person needs.
+spec fn meets_needs(office: Office, seats: [Seat]) -> Bool {
+  every seat in seats {
+    seat.person < office.people.size
+      and seat.desk < office.floor.desks.size
+      and every item in office.people[seat.person].needs {
+        office.floor.desks[seat.desk].equipment.has(item)
+      }
+  }
+}
+
+fn check_days(team: Team, days: [Weekday]) -> Bool {
+  claim result == has_its_days(team, days)
+
+  team.required_days.all(day => days.has(day))
+    and Weekday.all.count(day => days.has(day)) == team.day_count
+}
+
+fn check_seats(office: Office, week: [List<Weekday>], day: Weekday, seats: [Seat]) -> Bool {
+  claim result == is_well_seated(office, week, day, seats)
+
+  for index, person in office.people {
+    days = week.get(person.team) else return false
+    if seats.count(seat => seat.person == index) != if days.has(day) { 1 } else { 0 } {
+      return false
+    }
+  }
+
+  for index, seat in seats {
+    if seats[..index].any(earlier => earlier.desk == seat.desk) { return false }
+  }
+
+  seats.all(seat => {
+    person = office.people.get(seat.person) else return false
+    desk = office.floor.desks.get(seat.desk) else return false
+    person.is_suited_by(desk)
+  })
+}

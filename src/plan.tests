@@ -1,0 +1,24 @@
+import ./samples { office_of }
+
+// Ann needs the lamp, which is on desk 1. Cy's team stays at home.
+fn is_accepted(days: [Weekday], day: Weekday, seats: [(Size, Size)]) -> Bool {
+  office = office_of("A,1,Mon,\nB,0,,", "Ann,A,lamp\nBo,A,\nCy,B,", "x y z\nlamp: y")
+  var seating = List.filled(5, List<Seat>())
+  seating[Int(day)] = seats.map(((person, desk)) => Seat { person, desk })
+  Plan.of(office, [copy days, []], seating) is not none
+}
+
+test "a proposal that keeps the rules becomes a plan" {
+  expect is_accepted([:monday], :monday, [(0, 1), (1, each(0, 2))])
+}
+
+test "a proposal that breaks a rule is refused" {
+  expect not is_accepted([:monday], :monday, [(0, 1)])                  // Bo has no desk.
+  expect not is_accepted([:monday], :monday, [(0, 1), (1, 0), (1, 2)])  // Bo has two.
+  expect not is_accepted([:monday], :monday, [(0, 1), (1, 1)])          // They share one.
+  expect not is_accepted([:monday], :monday, [(0, 1), (1, 3)])          // Bo's isn't on the map.
+  expect not is_accepted([:monday], :monday, [(0, 0), (1, 1)])          // Ann has no lamp.
+  expect not is_accepted([:monday], :monday, [(0, 1), (1, 0), (2, 2)])  // Cy isn't due in.
+  expect not is_accepted([:friday], :friday, [(0, 1), (1, 0)])          // Monday is required.
+  expect not is_accepted([], :monday, [])
+}
