@@ -18,6 +18,10 @@ pub type Cell = desk(Size) | aisle | gap
 // Everywhere else, a desk is known by its position in `desks`. The rows are all equally long.
 pub data Floor { desks: List<Desk>, rows: List<List<Cell>> }
 
+pub fn Floor.are_neighbors(self, a: Size, b: Size) -> Bool {
+  @desks.get(a) is some(desk) and desk.neighbors.has(b)
+}
+
 pub fn read(text: Str) -> Floor {
   var floor = Floor { desks: [], rows: [] }, desk_by_key = Map<Text, Size>()
   var equipment_lines = List<(Int, Str)>(), follows_blank_line = false

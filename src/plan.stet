@@ -1,6 +1,7 @@
 // A finished plan. The searches that propose one are free to be clever, because nothing becomes a
 // Plan, and so nothing is printed, without passing the checks here.
-import ./office { Office, Team, Weekday }
+import ./office { Office, Overlap, Team, Weekday }
+import ./patches
 
 pub data Seat { person: Size, desk: Size }
 
@@ -33,6 +34,59 @@ pub fn Plan.of(
   }
 
   Plan { office, week, seating }
+}
+
+pub fn Plan.missed_overlaps(self) -> List<Overlap> {
+  require @office.overlaps.all(
+    overlap => overlap.first < @week.size and overlap.second < @week.size
+  )
+  claim every overlap in result { @office.overlaps.has(overlap) }
+  claim every overlap in @office.overlaps {
+    result.has(overlap) == every day in @week[overlap.first] { not @week[overlap.second].has(day) }
+  }
+
+  @office.overlaps.filter(overlap => {
+    not @week[overlap.first].any(day => @week[overlap.second].has(day))
+  })
+}
+
+// The desks that a team's people have on a day.
+pub fn Plan.desks_of(self, team: Size, day: Weekday) -> List<Size> {
+  claim every seat in @seating[Int(day)] {
+    if @office.people[seat.person].team == team { result.has(seat.desk) }
+  }
+
+  claim every desk in result {
+    any seat in @seating[Int(day)] {
+      seat.desk == desk and @office.people[seat.person].team == team
+    }
+  }
+
+  @seating[Int(day)].filter(seat => @office.people[seat.person].team == team).map(seat => seat.desk)
+}
+
+pub data Split { day: Weekday, team: Size, patches: List<List<Size>> }
+
+pub fn Plan.splits_on(self, day: Weekday) -> List<Split> {
+  // Every team that sits in more than one patch is listed, and no other.
+  claim every team in 0..@office.teams.size {
+    result.any(split => split.day == day and split.team == team)
+      == (patches.find(@office.floor, @desks_of(team, day)).size > 1)
+  }
+
+  var splits = List<Split>()
+  for team in 0..@office.teams.size {
+    invariant every split in splits { split.day == day and split.team < team }
+    invariant every earlier in 0..team {
+      splits.any(split => split.day == day and split.team == earlier)
+        == (patches.find(@office.floor, @desks_of(earlier, day)).size > 1)
+    }
+
+    found = patches.find(@office.floor, @desks_of(team, day))
+    if found.size > 1 { splits.push(Split { day, team, patches: found }) }
+  }
+
+  splits
 }
 
 spec fn keeps_the_rules(office: Office, week: [List<Weekday>], seating: [List<Seat>]) -> Bool {

@@ -22,3 +22,12 @@ test "a proposal that breaks a rule is refused" {
   expect not is_accepted([:friday], :friday, [(0, 1), (1, 0)])          // Monday is required.
   expect not is_accepted([], :monday, [])
 }
+
+test "a plan knows its missed overlaps and its splits" {
+  office = office_of("A,1,,B;C\nB,1,,\nC,1,,", "Ann,A,\nBo,B,\nCy,A,\nDi,C,", "x y z")
+  monday = [Seat { person: 0, desk: 0 }, Seat { person: 1, desk: 1 }, Seat { person: 2, desk: 2 }]
+  seating: List<List<Seat>> = [monday, [Seat { person: 3, desk: 0 }], [], [], []]
+  plan = Plan.of(office, [[:monday], [:monday], [:tuesday]], seating) else panic("it's valid")
+  expect plan.missed_overlaps() == [Overlap { first: 0, second: 2 }]
+  expect plan.splits_on(:monday) == [Split { day: :monday, team: 0, patches: [[0], [2]] }]
+}
