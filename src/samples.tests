@@ -57,3 +57,14 @@ fn can_seat_rest(office: Office, people: [Person], taken: [Int]) -> Bool {
 
   false
 }
+
+// Teams of these sizes that are in on `day_count` days, and one row of desks.
+pub fn plain_office(sizes: [Int], day_count: Int, desk_count: Size) -> Office {
+  var teams = "", roster = ""
+  for team, size in sizes {
+    teams.add("T{team},{day_count},,\n")
+    for member in 0..size { roster.add("P{team}-{member},T{team},\n") }
+  }
+
+  office_of(teams, roster, List.filled_by(desk_count, desk => "d{desk}").join(" "))
+}

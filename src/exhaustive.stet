@@ -1,0 +1,120 @@
+// Tries every week, skipping those that can't fit or can't beat the best so far. Only this search
+// can show that no week fits, or that none has more overlaps.
+import ./capacity { Limit }
+import ./draft { Days, Draft }
+
+// If `is_complete`, nothing is better than `best`, and if that's none, no week fits.
+pub data Outcome { best: Draft?, is_complete: Bool }
+
+// `blank` has no team placed, and `known` is a week that fits. The effort is counted in steps and
+// not in time, so that the same input gives the same plan on any machine.
+pub fn search(blank: Draft, take known: Draft?, max_steps: Int) -> Outcome {
+  order = hardest_first(blank)
+  var state = Search {
+    draft: blank,
+    outlooks: blank.limits.map(limit => outlooks_for(blank, limit, order)),
+    order,
+    best: known,
+    steps_left: max_steps,
+  }
+
+  is_complete = state.explore(0, interchangeable_days(blank))
+  Outcome { best: state.best, is_complete }
+}
+
+type Search {
+  draft: Draft,
+  order: List<Size>,
+  outlooks: List<List<Outlook>>,  // By limit, and then by how many teams have been placed.
+  best: Draft?,
+  steps_left: Int,
+}
+
+// What the teams that aren't placed yet will ask of one limit. `usable[n]` is the most of n free
+// desks that some of them could fill, which is often less than n, since a team comes in whole.
+type Outlook { weekly_demand: Int, usable: List<Int> }
+
+// Two days that nothing has told apart so far. Swapping them would give an equally good week.
+type Twins { earlier: Size, later: Size }
+
+// Places the teams from `depth` on in every way. Returns false if it ran out of steps.
+fn Search.explore(edit self, depth: Size, twins: [Twins]) -> Bool {
+  if not @could_improve() or not @has_room(depth) { return true }
+  if depth == @order.size {
+    @best = @draft
+    return true
+  }
+
+  team = @order[depth]
+  for days in @draft.options[team].sorted_by(days => @draft.misses(team, days)) {
+    if twins.any(pair => days[pair.later] and not days[pair.earlier]) { continue }
+    if @steps_left == 0 { return false }
+    @steps_left -= 1
+    @draft.place(team, days)
+    if not @explore(depth + 1, twins.filter(pair => days[pair.earlier] == days[pair.later])) {
+      return false
+    }
+
+    @draft.place(team, none)
+    if not @could_improve() { break }
+  }
+
+  true
+}
+
+fn Search.could_improve(self) -> Bool {
+  if @best is some(best) { @draft.missed < best.missed } else { true }
+}
+
+fn Search.has_room(self, depth: Size) -> Bool {
+  if @draft.excess > 0 { return false }
+  for index, limit in @draft.limits {
+    outlook = @outlooks[index][depth]
+    room = @draft.loads[index].sum(load => outlook.usable[limit.desk_count - load])
+    if room < outlook.weekly_demand { return false }
+  }
+
+  true
+}
+
+fn hardest_first(blank: Draft) -> List<Size> {
+  List.filled_by(blank.options.size, team => Size(team)).sorted_by(team => {
+    (blank.options[team].size > 1, -blank.limits.sum(limit => limit.demand[team]))
+  })
+}
+
+fn outlooks_for(blank: Draft, limit: Limit, order: [Size]) -> List<Outlook> {
+  var outlook = Outlook { weekly_demand: 0, usable: List.filled(limit.desk_count + 1, 0) }
+  var outlooks: List<Outlook> = [outlook]
+  for _, team in reverse order {
+    demand = limit.demand[team]
+    outlook.weekly_demand += demand * blank.options[team][0].count(is_in => is_in)
+    for free in reverse demand..limit.desk_count + 1 {
+      outlook.usable[free] = max(outlook.usable[free], outlook.usable[free - demand] + demand)
+    }
+
+    outlooks.push(outlook)
+  }
+
+  outlooks.reversed()
+}
+
+fn interchangeable_days(blank: Draft) -> List<Twins> {
+  var twins = List<Twins>()
+  for later in 0..5 {
+    for earlier in 0..later {
+      if blank.options.all(
+        options => options.all(days => options.has(swapped(days, earlier, later)))
+      ) {
+        twins.push(Twins { earlier, later })
+      }
+    }
+  }
+
+  twins
+}
+
+fn swapped(take days: Days, a: Size, b: Size) -> Days {
+  days.swap(a, b)
+  days
+}
