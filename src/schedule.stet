@@ -1,0 +1,46 @@
+// Chooses each team's weekdays.
+import ./capacity { Limit }
+import ./draft { Draft }
+import ./exhaustive
+import ./office { Office, Weekday }
+import ./shortage { Shortage }
+
+// `is_best` is true if it's certain that no other week has more of the overlaps.
+pub data Schedule { week: List<List<Weekday>>, is_best: Bool }
+
+// The search found no week that fits, and couldn't show that there's none.
+pub data GaveUp {}
+
+const default_max_steps = 2_000_000
+
+// Every day of the result can be seated. Fails with a Shortage only if no such week exists.
+pub fn choose(office: Office, max_steps: Int = default_max_steps) -> Schedule {
+  var limits = capacity.basic_limits(office)
+
+  // Each round adds a limit that the last week broke, so no week comes up twice.
+  loop {
+    if shortage.find(office, limits) is some(found) { fail found }
+    schedule = best_within(office, limits, max_steps)
+    broken =
+      Weekday.all.filter_map(day => { capacity.broken_limit(office, teams_in(schedule.week, day)) })
+
+    if broken.is_empty() { return schedule }
+    for limit in broken { _ = limits.push_unique(limit) }
+  }
+}
+
+pub fn teams_in(week: [List<Weekday>], day: Weekday) -> List<Size> {
+  List.filled_by(week.size, team => Size(team)).filter(team => week[team].has(day))
+}
+
+fn best_within(office: Office, limits: [Limit], max_steps: Int) -> Schedule {
+  // Leaving out the hopeless overlaps lets the search stop as soon as it has all the others.
+  hopeful = office.overlaps.filter(overlap => shortage.obstacle(office, limits, overlap) is none)
+  outcome = exhaustive.search(Draft(office, limits, hopeful), none, max_steps)
+  best = outcome.best else {
+    if outcome.is_complete { fail Shortage.no_week_fits }
+    fail GaveUp {}
+  }
+
+  Schedule { week: best.week(), is_best: outcome.is_complete }
+}
