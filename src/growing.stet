@@ -1,0 +1,84 @@
+// Grows a patch of desks for each team that's in on a day, and gives its people their desks.
+import graph
+import random { Rng }
+import ./distances { Distances }
+import ./office { Office, Person }
+import ./plan { Seat }
+
+// The teams have to be ones that can all be seated. Everyone gets a desk that suits them, even if
+// that's outside their team's patch.
+pub fn seat(office: Office, distances: Distances, teams: [Size], edit rng: Rng) -> List<Seat> {
+  var is_free = List.filled(office.floor.desks.size, true)
+  var patches = List.filled(office.teams.size, List<Size>()), order = copy teams
+  rng.shuffle(edit order)
+  for team in order {
+    members = office.people.filter(person => person.team == team)
+    patches[team] = grow(office, distances, members, edit is_free, edit rng)
+  }
+
+  assign(office, distances, teams, patches)
+}
+
+// Takes a free desk for each member, starting with those who need equipment.
+fn grow(
+  office: Office,
+  distances: Distances,
+  members: [Person],
+  edit is_free: List<Bool>,
+  edit rng: Rng,
+) -> List<Size> {
+  desks = office.floor.desks
+  var patch = List<Size>(), unserved = members.filter(person => not person.needs.is_empty())
+  var candidates = List.filled_by(desks.size, desk => Size(desk)).filter(desk => is_free[desk])
+  rng.shuffle(edit candidates)  // This breaks ties differently in each attempt.
+  for _ in members {
+    at = candidates.find_min_by(desk => {
+      is_apart = not desks[desk].neighbors.any(other => patch.has(other))
+      is_wanted = unserved.any(person => person.is_suited_by(desks[desk]))
+
+      // Hugging walls and other teams leaves the free desks in one piece for the teams to come.
+      openness = desks[desk].neighbors.count(other => is_free[other])
+      remoteness = patch.sum(other => distances.between(desk, other))
+      (is_apart, not is_wanted, remoteness + openness * (patch.size + 1))
+    }) else panic("there are enough desks for the teams that are in")
+
+    desk = candidates.remove(at)
+    is_free[desk] = false
+    patch.push(desk)
+    if unserved.find_where(person => person.is_suited_by(desks[desk])) is some(served) {
+      _ = unserved.remove(served)
+    }
+  }
+
+  patch
+}
+
+// Matches people with desks that suit them, as near to their teams' patches as can be.
+fn assign(
+  office: Office,
+  distances: Distances,
+  teams: [Size],
+  patches: [List<Size>],
+) -> List<Seat> {
+  desks = office.floor.desks
+  var people = List<Size>(), costs = List<u32>()
+  for index, person in office.people {
+    if not teams.has(person.team) { continue }
+    people.push(index)
+    for at, desk in desks {
+      distance = patches[person.team].map(other => distances.between(at, other)).min()
+        else panic("a team's patch has a desk for each of its people")
+
+      // No number of long walks adds up to the cost of one unsuitable desk.
+      costs.push(if person.is_suited_by(desk) { u32(distance) } else { u32.max_value() })
+    }
+  }
+
+  var seats = List<Seat>()
+  for row, column in graph.min_cost_assignment(people.size, desks.size, costs) {
+    desk = column else panic("there are enough desks for the teams that are in")
+    seats.push(Seat { person: people[row], desk })
+  }
+
+  seats
+}
