@@ -1,0 +1,126 @@
+// Puts a plan, or the reason why there's none, into words.
+import unicode
+import ./capacity { Limit }
+import ./office { Office, Overlap, Weekday }
+import ./plan { Plan }
+import ./shortage { Shortage }
+
+// What couldn't be arranged comes straight after the week, where it won't be overlooked.
+pub fn of_plan(plan: Plan, has_most_overlaps: Bool) -> Text {
+  sections = [
+    week_section(plan),
+    overlap_section(plan, has_most_overlaps),
+    split_section(plan),
+    seat_section(plan),
+  ]
+  sections.join("\n")
+}
+
+fn week_section(plan: Plan) -> Text {
+  var rows: List<List<Text>> = [row_of(["Team", "People"], day => "{day.short}")]
+  for index, team in plan.office.teams {
+    label = [team.name, "{plan.office.headcount(index)}"]
+    rows.push(row_of(label, day => if plan.week[index].has(day) { "in" } else { "-" }))
+  }
+
+  rows.push(row_of(["Desks in use", ""], day => "{plan.seating[Int(day)].size}"))
+  "THE WEEK\n{unicode.format_table(rows, [:left, :right, :right, :right, :right, :right, :right])}"
+}
+
+fn overlap_section(plan: Plan, has_most_overlaps: Bool) -> Text {
+  missed = plan.missed_overlaps()
+  var text = "MISSED OVERLAPS: {missed.size} of {plan.office.overlaps.size}\n"
+  if missed.is_empty() { return text }
+
+  limits = capacity.basic_limits(plan.office)
+  teams = plan.office.teams
+  for overlap in missed {
+    reason = why_missed(plan.office, limits, overlap)
+    text.add("{teams[overlap.first].name} and {teams[overlap.second].name}: {reason}\n")
+  }
+
+  text
+    + if has_most_overlaps {
+      "No other week misses fewer.\n"
+    } else {
+      "There were too many weeks to try them all, so another --seed might miss fewer.\n"
+    }
+}
+
+fn why_missed(office: Office, limits: [Limit], overlap: Overlap) -> Str {
+  match shortage.obstacle(office, limits, overlap) {
+    some(:no_common_day) => "the days that they asked for have none in common"
+    some(:too_few_desks) => "no day that they could share has the desks for both"
+    none => "it didn't fit in with the rest of the week"
+  }
+}
+
+fn split_section(plan: Plan) -> Text {
+  splits = Weekday.all.flat_map(day => plan.splits_on(day))
+  var text = "SPLIT TEAMS: {splits.size}\n"
+  for split in splits {
+    patches = split.patches.map(patch => {
+      patch.sorted().map(desk => plan.office.floor.desks[desk].name).join(" ")
+    })
+
+    team = plan.office.teams[split.team].name
+    text.add("{split.day.title}: {team} sits in {patches.size} patches: {patches.join(" | ")}\n")
+  }
+
+  text
+}
+
+fn seat_section(plan: Plan) -> Text {
+  var rows: List<List<Text>> = [row_of(["Name", "Team"], day => "{day.short}") + ["Needs"]]
+  for team_index, team in plan.office.teams {
+    for index, person in plan.office.people {
+      if person.team != team_index { continue }
+      row = row_of([person.name, team.name], day => desk_name(plan, index, day))
+      rows.push(row + [person.needs.join("; ")])
+    }
+  }
+
+  "WHO SITS WHERE\n{unicode.format_table(rows, [])}"
+}
+
+fn desk_name(plan: Plan, person: Size, day: Weekday) -> Text {
+  seat = plan.seating[Int(day)].first_where(seat => seat.person == person) else return "-"
+  plan.office.floor.desks[seat.desk].name
+}
+
+fn row_of(labels: [Text], cell: fn(Weekday) -> Text) -> List<Text> {
+  labels + Weekday.all.map(day => cell(day))
+}
+
+pub fn of_shortage(office: Office, found: Shortage) -> Text {
+  match found {
+    :no_desk_suits(index) => {
+      person = office.people[index]
+      "{person.name} needs a desk with {person.needs.join(" and ")}, and the floor has none"
+    }
+    :team_too_large(team, limit) => {
+      "{office.teams[team].name} needs {demand_against(limit.demand[team], limit)}"
+    }
+    :day_overbooked(day, teams, limit) => {
+      names = teams.map(team => office.teams[team].name).join(", ")
+      demand = demand_against(limit.demand_of(teams), limit)
+      "the teams that have to be in on {day.title} ({names}) need {demand}"
+    }
+    :week_overbooked(desk_days, limit) => {
+      desks = limit.desk_count.with_noun("desk", "desks")
+      supply = "{desks}{equipment_of(limit)}, which makes {5 * limit.desk_count}"
+      "the teams need {desk_days} desk-days a week, and the floor has {supply}"
+    }
+    :no_week_fits => "however the teams' days are arranged, some day is short of suitable desks"
+  }
+}
+
+fn demand_against(demand: Int, limit: Limit) -> Text {
+  desks = demand.with_noun("desk", "desks")
+  "{desks}{equipment_of(limit)}, and the floor has {limit.desk_count}"
+}
+
+fn equipment_of(limit: Limit) -> Text {
+  if limit.kinds.any(kind => kind.is_empty()) { return "" }
+  limit.kinds.map(kind => " with {kind.join(" and ")}").join(" or")
+}
