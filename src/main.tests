@@ -21,17 +21,17 @@ fn expect_refusal(teams: Str, roster: Str, exit_code: u8, message: Str) {
   })
 }
 
-test "the report has the week, what couldn't be arranged, and everyone's desks" with scenarios {
+test "the report has the week, what couldn't be arranged, the maps and the seats" with scenarios {
   teams = "Design,1,Mon,Sales;Legal\nSales,2,Mon Tue,Legal\nLegal,1,Tue,"
   roster = "Ann,Design,lamp\nCy,Sales,dock\nBo,Design,arm\nDi,Legal,phone"
-  with_files(teams, roster, "A1 A2 A3\nlamp: A1\narm: A3\nphone: A3\ndock: A2", () => {
+  with_files(teams, roster, "A1 A2 ~ A3 .\nlamp: A1\narm: A3\nphone: A3\ndock: A2", () => {
     stdout = """
       THE WEEK
-      Team          People  Mon  Tue  Wed  Thu  Fri
-      Design             2   in    -    -    -    -
-      Sales              1   in   in    -    -    -
-      Legal              1    -   in    -    -    -
-      Desks in use            3    2    0    0    0
+      Team          Tag  People  Mon  Tue  Wed  Thu  Fri
+      Design        DES       2   in    -    -    -    -
+      Sales         SAL       1   in   in    -    -    -
+      Legal         LEG       1    -   in    -    -    -
+      Desks in use                 3    2    0    0    0
 
       MISSED OVERLAPS: 1 of 3
       Design and Legal: the days that they asked for have none in common
@@ -39,6 +39,21 @@ test "the report has the week, what couldn't be arranged, and everyone's desks" 
 
       SPLIT TEAMS: 1
       Monday: Design sits in 2 patches: A1 | A3
+
+      THE DESKS
+      A1   A2   ~  A3   .
+
+      MONDAY: 3 of 3 desks in use
+      DES  SAL  ~  DES  .
+
+      TUESDAY: 2 of 3 desks in use
+      ___  SAL  ~  LEG  .
+
+      WEDNESDAY: nobody is in
+
+      THURSDAY: nobody is in
+
+      FRIDAY: nobody is in
 
       WHO SITS WHERE
       Name  Team    Mon  Tue  Wed  Thu  Fri  Needs

@@ -1,30 +1,36 @@
 // Puts a plan, or the reason why there's none, into words.
 import unicode
 import ./capacity { Limit }
+import ./maps
 import ./office { Office, Overlap, Weekday }
 import ./plan { Plan }
 import ./shortage { Shortage }
 
 // What couldn't be arranged comes straight after the week, where it won't be overlooked.
 pub fn of_plan(plan: Plan, has_most_overlaps: Bool) -> Text {
-  sections = [
-    week_section(plan),
+  tags = maps.tags_for(plan.office.teams)
+  var sections: List<Text> = [
+    week_section(plan, tags),
     overlap_section(plan, has_most_overlaps),
     split_section(plan),
-    seat_section(plan),
+    "THE DESKS\n{maps.of_desks(plan.office.floor)}",
   ]
+
+  for day in Weekday.all { sections.push(day_section(plan, day, tags)) }
+  sections.push(seat_section(plan))
   sections.join("\n")
 }
 
-fn week_section(plan: Plan) -> Text {
-  var rows: List<List<Text>> = [row_of(["Team", "People"], day => "{day.short}")]
+fn week_section(plan: Plan, tags: [Text]) -> Text {
+  var rows: List<List<Text>> = [row_of(["Team", "Tag", "People"], day => "{day.short}")]
   for index, team in plan.office.teams {
-    label = [team.name, "{plan.office.headcount(index)}"]
-    rows.push(row_of(label, day => if plan.week[index].has(day) { "in" } else { "-" }))
+    labels = [team.name, tags[index], "{plan.office.headcount(index)}"]
+    rows.push(row_of(labels, day => if plan.week[index].has(day) { "in" } else { "-" }))
   }
 
-  rows.push(row_of(["Desks in use", ""], day => "{plan.seating[Int(day)].size}"))
-  "THE WEEK\n{unicode.format_table(rows, [:left, :right, :right, :right, :right, :right, :right])}"
+  rows.push(row_of(["Desks in use", "", ""], day => "{plan.seating[Int(day)].size}"))
+  alignments = List.filled(2, unicode.Align.left) + List.filled(6, unicode.Align.right)
+  "THE WEEK\n{unicode.format_table(rows, alignments)}"
 }
 
 fn overlap_section(plan: Plan, has_most_overlaps: Bool) -> Text {
@@ -68,6 +74,14 @@ fn split_section(plan: Plan) -> Text {
   }
 
   text
+}
+
+fn day_section(plan: Plan, day: Weekday, tags: [Text]) -> Text {
+  title = day.title.upper_ascii()
+  in_use = plan.seating[Int(day)].size
+  if in_use == 0 { return "{title}: nobody is in\n" }
+  desks = plan.office.floor.desks.size.with_noun("desk", "desks")
+  "{title}: {in_use} of {desks} in use\n{maps.of_day(plan, day, tags)}"
 }
 
 fn seat_section(plan: Plan) -> Text {
