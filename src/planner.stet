@@ -1,9 +1,10 @@
 // Makes a plan: first the days, and then each day's desks.
-import random
+import random { Rng }
 import ./distances { Distances }
 import ./growing
 import ./office { Office, Weekday }
 import ./plan { Plan }
+import ./regrouping { Seating }
 import ./schedule
 
 // `has_most_overlaps` is true if it's certain that no other week has more of them.
@@ -15,9 +16,23 @@ pub fn make(office: Office, seed: Int) -> Outcome {
   distances = Distances(office.floor)
   seating = Weekday.all.map(day => {
     var rng = random.stream(seed, Int(day))
-    growing.seat(office, distances, schedule.teams_in(chosen.week, day), edit rng)
+    seat_day(office, distances, schedule.teams_in(chosen.week, day), edit rng).seats
   })
 
   plan = Plan.of(office, chosen.week, seating) else panic("the searches keep the rules")
   Outcome { plan, has_most_overlaps: chosen.is_best }
+}
+
+const max_attempts = 12
+const effort_per_attempt = 40_000_000
+
+// Starts again with new patches for as long as some team is split.
+fn seat_day(office: Office, distances: Distances, teams: [Size], edit rng: Rng) -> Seating {
+  var attempts = List<Seating>()
+  while attempts.size < max_attempts and attempts.all(seating => seating.scatter.splits > 0) {
+    grown = growing.seat(office, distances, teams, edit rng)
+    attempts.push(regrouping.improve(office, distances, grown, effort_per_attempt, edit rng))
+  }
+
+  attempts.min_by(seating => seating.scatter) else panic("there's always a first attempt")
 }

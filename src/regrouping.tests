@@ -1,0 +1,52 @@
+import ./growing
+import ./patches
+import ./samples { can_seat, office_of, small_office }
+
+fn patch_counts(office: Office, seats: [Seat]) -> List<Int> {
+  List.filled_by(office.teams.size, team => {
+    desks = seats.filter(seat => office.people[seat.person].team == team).map(seat => seat.desk)
+    patches.find(office.floor, desks).size
+  })
+}
+
+// The model: it tries every desk for each of `people` in turn.
+fn fewest_splits(office: Office, people: [Size], seats: [Seat]) -> Int? {
+  person = people.first() else return patch_counts(office, seats).count(count => count > 1)
+  var fewest = List<Int>()
+  for index, desk in office.floor.desks {
+    is_taken = seats.any(seat => seat.desk == index)
+    if is_taken or office.people[person].needs.any(item => not desk.equipment.has(item)) {
+      continue
+    }
+
+    longer = seats + [Seat { person, desk: index }]
+    if fewest_splits(office, people[1..], longer) is some(count) { fewest.push(count) }
+  }
+
+  fewest.min()
+}
+
+test "it counts splits correctly, and leaves as few as any seating does" (seed: u32) {
+  office = small_office(seed)
+  teams: List<Size> = [0, 1]
+  if not can_seat(office, teams) { return }
+  distances = Distances(office.floor)
+  var rng = random.new(seed)
+  grown = growing.seat(office, distances, teams, edit rng)
+  Seating { seats, scatter } = improve(office, distances, grown, 1_000_000, edit rng)
+
+  counts = patch_counts(office, seats)
+  expect scatter.splits == counts.count(count => count > 1)
+  expect scatter.extra_patches == counts.sum(count => max(count - 1, 0))
+  expect scatter.splits == fewest_splits(office, seats.map(seat => seat.person), [])
+}
+
+test "a team stretches out to join two distant pieces of equipment" (seed: u8) {
+  roster = "a,A,lamp\nb,A,arm\nc,A,\nd,A,\ne,A,\nf,B,\ng,B,\nh,B,\ni,B,\nj,B,"
+  office = office_of("A,1,,\nB,1,,", roster, "a b c d e\nf g h i j\nlamp: a\narm: e")
+  seats = [0, 4, 1, 5, 6, 2, 3, 7, 8, 9].map(desk => Size(desk))
+  start = List.filled_by(10, person => Seat { person, desk: seats[person] })
+  var rng = random.new(seed)
+  best = improve(office, Distances(office.floor), start, 1_000_000, edit rng)
+  expect best.seats[..5].map(seat => seat.desk).sorted() == [0, 1, 2, 3, 4]
+}
