@@ -28,6 +28,11 @@ pub fn share_a_day(a: Days, b: Days) -> Bool {
   false
 }
 
+pub fn swapped(take days: Days, a: Size, b: Size) -> Days {
+  days.swap(a, b)
+  days
+}
+
 pub type Draft {
   pub readonly limits: List<Limit>,
   pub readonly options: List<List<Days>>,

@@ -1,7 +1,7 @@
 // Tries every week, skipping those that can't fit or can't beat the best so far. Only this search
 // can show that no week fits, or that none has more overlaps.
 import ./capacity { Limit }
-import ./draft { Days, Draft }
+import ./draft { Draft, swapped }
 
 // If `is_complete`, nothing is better than `best`, and if that's none, no week fits.
 pub data Outcome { best: Draft?, is_complete: Bool }
@@ -112,9 +112,4 @@ fn interchangeable_days(blank: Draft) -> List<Twins> {
   }
 
   twins
-}
-
-fn swapped(take days: Days, a: Size, b: Size) -> Days {
-  days.swap(a, b)
-  days
 }

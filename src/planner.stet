@@ -12,10 +12,10 @@ pub data Outcome { plan: Plan, has_most_overlaps: Bool }
 
 // The same office and seed always give the same plan.
 pub fn make(office: Office, seed: Int) -> Outcome {
-  chosen = schedule.choose(office)
+  var rng = random.new(seed)
+  chosen = schedule.choose(office, edit rng)
   distances = Distances(office.floor)
   seating = Weekday.all.map(day => {
-    var rng = random.stream(seed, Int(day))
     seat_day(office, distances, schedule.teams_in(chosen.week, day), edit rng).seats
   })
 

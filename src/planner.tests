@@ -5,7 +5,8 @@ fn split_count(plan: Plan) -> Int { Weekday.all.sum(day => plan.splits_on(day).s
 // `make` would panic if its seats broke a rule.
 test "every week that's chosen gets its seats" (seed: u32) {
   office = small_office(seed)
-  chosen = schedule.choose(office) catch _ { return }
+  var rng = random.new(seed)
+  chosen = schedule.choose(office, edit rng) catch _ { return }
   expect make(office, seed).plan.week.size == chosen.week.size
 }
 

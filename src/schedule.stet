@@ -1,8 +1,10 @@
 // Chooses each team's weekdays.
+import random { Rng }
 import ./capacity { Limit }
 import ./draft { Draft }
 import ./exhaustive
 import ./office { Office, Weekday }
+import ./reshuffling
 import ./shortage { Shortage }
 
 // `is_best` is true if it's certain that no other week has more of the overlaps.
@@ -11,16 +13,17 @@ pub data Schedule { week: List<List<Weekday>>, is_best: Bool }
 // The search found no week that fits, and couldn't show that there's none.
 pub data GaveUp {}
 
-const default_max_steps = 2_000_000
+// How many steps each of the two searches may take.
+pub data Effort { reshuffles_per_team: Int = 100_000, exhaustive_steps: Int = 4_000_000 }
 
 // Every day of the result can be seated. Fails with a Shortage only if no such week exists.
-pub fn choose(office: Office, max_steps: Int = default_max_steps) -> Schedule {
+pub fn choose(office: Office, edit rng: Rng, effort: Effort = Effort {}) -> Schedule {
   var limits = capacity.basic_limits(office)
 
   // Each round adds a limit that the last week broke, so no week comes up twice.
   loop {
     if shortage.find(office, limits) is some(found) { fail found }
-    schedule = best_within(office, limits, max_steps)
+    schedule = best_within(office, limits, effort, edit rng)
     broken =
       Weekday.all.filter_map(day => { capacity.broken_limit(office, teams_in(schedule.week, day)) })
 
@@ -33,14 +36,23 @@ pub fn teams_in(week: [List<Weekday>], day: Weekday) -> List<Size> {
   List.filled_by(week.size, team => Size(team)).filter(team => week[team].has(day))
 }
 
-fn best_within(office: Office, limits: [Limit], max_steps: Int) -> Schedule {
+fn best_within(office: Office, limits: [Limit], effort: Effort, edit rng: Rng) -> Schedule {
   // Leaving out the hopeless overlaps lets the search stop as soon as it has all the others.
   hopeful = office.overlaps.filter(overlap => shortage.obstacle(office, limits, overlap) is none)
-  outcome = exhaustive.search(Draft(office, limits, hopeful), none, max_steps)
-  best = outcome.best else {
+  blank = Draft(office, limits, hopeful)
+  reshuffles = effort.reshuffles_per_team * office.teams.size
+  known = reshuffling.improve(blank, reshuffles, edit rng)
+  outcome = exhaustive.search(blank, known, effort.exhaustive_steps)
+  var best = outcome.best else {
     if outcome.is_complete { fail Shortage.no_week_fits }
     fail GaveUp {}
   }
 
-  Schedule { week: best.week(), is_best: outcome.is_complete }
+  // The exhaustive search crowds everyone into the first days that fit, so even out what it finds.
+  if known?.missed != best.missed {
+    best =
+      reshuffling.improve(best, reshuffles, edit rng) else panic("it starts from a week that fits")
+  }
+
+  Schedule { week: best.week(), is_best: outcome.is_complete or best.missed == 0 }
 }

@@ -1,3 +1,4 @@
+import random
 import ./samples { can_seat, office_of, plain_office, small_office }
 
 // The model: it tries every week, where a team's days are the bits of a number. Returns the fewest
@@ -27,12 +28,16 @@ fn fewest_missed(office: Office, chosen: [Int]) -> Int? {
 
 test "it refuses only when no week fits, and misses as few overlaps as any week does" (seed: u32) {
   office = small_office(seed)
+  var rng = random.new(seed)
+
+  // With no reshuffling, the exhaustive search has to find the week by itself.
+  effort = Effort { reshuffles_per_team: each(0, 200) }
   fewest = fewest_missed(office, []) else {
-    expect choose(office) fails Shortage(_)
+    expect choose(office, edit rng, effort) fails Shortage(_)
     return
   }
 
-  Schedule { week, is_best } = choose(office)
+  Schedule { week, is_best } = choose(office, edit rng, effort)
   expect is_best
   expect Weekday.all.all(day => can_seat(office, teams_in(week, day)))
   missed =
@@ -42,13 +47,15 @@ test "it refuses only when no week fits, and misses as few overlaps as any week 
 
 test "teams that want the same desk for different reasons are kept apart" {
   office = office_of("A,3,,B\nB,2,,", "Ann,A,lamp\nBo,B,arm", "x y\nlamp: x\narm: x")
-  week = choose(office).week
+  var rng = random.new(1)
+  week = choose(office, edit rng).week
   expect week[0].all(day => not week[1].has(day))
 }
 
 test "a search that runs out of steps doesn't say that no week fits" {
   // Six teams that each take over half of the floor would need six days.
   office = plain_office([6, 6, 6, 6, 6, 7, 1, 1, 1], 1, 10)
-  expect choose(office) fails Shortage.no_week_fits
-  expect choose(office, max_steps: 1) fails GaveUp {}
+  var rng = random.new(1)
+  expect choose(office, edit rng) fails Shortage.no_week_fits
+  expect choose(office, edit rng, Effort { exhaustive_steps: 1 }) fails GaveUp {}
 }
