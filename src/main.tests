@@ -67,6 +67,25 @@ test "the report has the week, what couldn't be arranged, the maps and the seats
   })
 }
 
+test "an overlap that's missed says why" with scenarios {
+  (teams, roster, line) = each(
+    (
+      "A,1,,B\nB,1,,",
+      "a,A,lamp\nb,B,arm",
+      "A and B: no day that they could share has the desks for both",
+    ),
+    (
+      "A,1,Mon,B\nB,1,,C\nC,2,Tue Wed,",
+      "a,A,\nb,B,\nc,C,",
+      ": it didn't fit in with the rest of the week",
+    ),
+  )
+
+  with_files(teams, roster, "x y z\nlamp: x\narm: x", () => {
+    expect run_command(arguments).stdout.contains("{line}\nNo other week misses fewer.\n")
+  })
+}
+
 test "when no plan exists, it says what is short" with scenarios {
   (teams, roster, reason) = each(
     ("A,1,,", "Ann,A,phone;lamp", "Ann needs a desk with lamp and phone, and the floor has none"),
@@ -85,7 +104,8 @@ test "when no plan exists, it says what is short" with scenarios {
     (
       "A,3,,\nB,3,,",
       "a,A,\nb,A,\nc,B,\nd,B,",
-      "however the teams' days are arranged, some day is short of suitable desks",
+      "the teams need 12 of the week's 15 desk-days, but every choice of days leaves someone "
+        + "without a suitable desk",
     ),
   )
 

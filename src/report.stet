@@ -38,10 +38,9 @@ fn overlap_section(plan: Plan, has_most_overlaps: Bool) -> Text {
   var text = "MISSED OVERLAPS: {missed.size} of {plan.office.overlaps.size}\n"
   if missed.is_empty() { return text }
 
-  limits = capacity.basic_limits(plan.office)
   teams = plan.office.teams
   for overlap in missed {
-    reason = why_missed(plan.office, limits, overlap)
+    reason = why_missed(plan.office, overlap)
     text.add("{teams[overlap.first].name} and {teams[overlap.second].name}: {reason}\n")
   }
 
@@ -53,8 +52,8 @@ fn overlap_section(plan: Plan, has_most_overlaps: Bool) -> Text {
     }
 }
 
-fn why_missed(office: Office, limits: [Limit], overlap: Overlap) -> Str {
-  match shortage.obstacle(office, limits, overlap) {
+fn why_missed(office: Office, overlap: Overlap) -> Str {
+  match shortage.obstacle(office, overlap, teams => capacity.broken_limit(office, teams) is none) {
     some(:no_common_day) => "the days that they asked for have none in common"
     some(:too_few_desks) => "no day that they could share has the desks for both"
     none => "it didn't fit in with the rest of the week"
@@ -125,7 +124,11 @@ pub fn of_shortage(office: Office, found: Shortage) -> Text {
       supply = "{desks}{equipment_of(limit)}, which makes {5 * limit.desk_count}"
       "the teams need {desk_days} desk-days a week, and the floor has {supply}"
     }
-    :no_week_fits => "however the teams' days are arranged, some day is short of suitable desks"
+    :no_week_fits => {
+      desk_days = office.people.sum(person => Int(office.teams[person.team].day_count))
+      totals = "{desk_days} of the week's {5 * office.floor.desks.size} desk-days"
+      "the teams need {totals}, but every choice of days leaves someone without a suitable desk"
+    }
   }
 }
 

@@ -38,7 +38,10 @@ pub fn teams_in(week: [List<Weekday>], day: Weekday) -> List<Size> {
 
 fn best_within(office: Office, limits: [Limit], effort: Effort, edit rng: Rng) -> Schedule {
   // Leaving out the hopeless overlaps lets the search stop as soon as it has all the others.
-  hopeful = office.overlaps.filter(overlap => shortage.obstacle(office, limits, overlap) is none)
+  hopeful = office.overlaps.filter(overlap => {
+    shortage.obstacle(office, overlap, teams => limits.all(limit => limit.admits(teams))) is none
+  })
+
   blank = Draft(office, limits, hopeful)
   reshuffles = effort.reshuffles_per_team * office.teams.size
   known = reshuffling.improve(blank, reshuffles, edit rng)

@@ -44,8 +44,9 @@ pub fn find(office: Office, limits: [Limit]) -> Shortage? {
 
 pub type Obstacle = no_common_day | too_few_desks
 
-// Returns what rules an overlap out, whichever days the other teams are given.
-pub fn obstacle(office: Office, limits: [Limit], overlap: Overlap) -> Obstacle? {
+// Returns what rules an overlap out, whichever days the other teams are given. `can_seat` says
+// whether some teams can all be in together.
+pub fn obstacle(office: Office, overlap: Overlap, can_seat: fn([Size]) -> Bool) -> Obstacle? {
   pair = [overlap.first, overlap.second]
   common_days = Weekday.all.filter(day => {
     pair.all(team => draft.options_for(office.teams[team]).any(days => days[Int(day)]))
@@ -54,7 +55,7 @@ pub fn obstacle(office: Office, limits: [Limit], overlap: Overlap) -> Obstacle? 
   if common_days.is_empty() { return :no_common_day }
   for day in common_days {
     teams = teams_tied_to(office, day).filter(team => not pair.has(team)) + pair
-    if limits.all(limit => limit.admits(teams)) { return none }
+    if can_seat(teams) { return none }
   }
 
   :too_few_desks

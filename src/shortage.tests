@@ -20,7 +20,7 @@ test "a team that never comes in is short of nothing" {
 
 fn obstacle_for(teams: Str) -> Obstacle? {
   office = office_of(teams, "a,A,\nb,B,\nc,C,", "x y")
-  obstacle(office, capacity.basic_limits(office), Overlap { first: 0, second: 1 })
+  obstacle(office, Overlap { first: 0, second: 1 }, together => together.size <= 2)
 }
 
 expect obstacle_for("A,1,Mon,\nB,1,Tue,\nC,0,,") == :no_common_day
