@@ -16,3 +16,19 @@
 5. My team is in on every weekday that it requires, and for exactly as many days as it asked.
 6. If two teams need to meet and share no day, the report says so.
 7. I'm told that no plan exists only if none does.
+
+## Other rules
+- Among weeks with equally many overlaps, the one with the most even attendance is preferred. A day
+  may still be left empty if that gains an overlap.
+- Days are chosen before desks, and aren't changed to avoid a split.
+- Equipment comes before sitting together. An equipped desk may go to someone who doesn't need it.
+- Each day is seated afresh, so a person's desk can differ from day to day.
+- A team comes in whole. With `days` of 0 it never does, and its overlaps are listed as missed.
+- An overlap that both teams ask for counts once.
+- Names of people, teams, desks, equipment and columns match whatever their case and spacing. They
+  can't have control characters, and a team's can't have a `;`.
+- Every team needs someone on the roster, and everyone on the roster needs a listed team.
+- The files are UTF-8. A CSV file has to have all of its columns, in any order. Other columns and
+  empty rows are ignored.
+- A blank line between two rows of the map separates them, as a row of `.` would.
+- A desk's name has a letter or a digit in it, so that a wall drawn as `|` is refused and not sat at.
