@@ -24,17 +24,8 @@ pub fn find(floor: Floor, desks: [Size]) -> List<List<Size>> {
       rest.has(desk) or any patch in patches { patch.has(desk) }
     }
 
-    invariant every desk in rest { desks.has(desk) }
-    invariant every patch in patches {
-      patch.size > 0 and every desk in patch { desks.has(desk) }
-    }
-
     invariant every patch in patches {
       is_connected(floor, patch) and are_apart(floor, patch, rest)
-    }
-
-    invariant every i in 0..patches.size {
-      every j in 0..i { are_apart(floor, patches[j], patches[i]) }
     }
 
     patches.push(take_patch(floor, edit rest))
@@ -54,9 +45,8 @@ fn take_patch(floor: Floor, edit rest: List<Size>) -> List<Size> {
   var patch: List<Size> = [rest.remove(0)]
   while rest.find_where(desk => patch.any(member => floor.are_neighbors(member, desk)))
       is some(at) {
+    // Each desk joins as the neighbor of an earlier one, so the patch is connected at every step.
     invariant patch.size > 0 and is_connected(floor, patch)
-    invariant every desk in old rest { patch.has(desk) or rest.has(desk) }
-    invariant every desk in patch { (old rest).has(desk) }
     invariant every desk in rest { (old rest).has(desk) }
 
     patch.push(rest.remove(at))

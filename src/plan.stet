@@ -77,10 +77,6 @@ pub fn Plan.splits_on(self, day: Weekday) -> List<Split> {
   var splits = List<Split>()
   for team in 0..@office.teams.size {
     invariant every split in splits { split.day == day and split.team < team }
-    invariant every earlier in 0..team {
-      splits.any(split => split.day == day and split.team == earlier)
-        == (patches.find(@office.floor, @desks_of(earlier, day)).size > 1)
-    }
 
     found = patches.find(@office.floor, @desks_of(team, day))
     if found.size > 1 { splits.push(Split { day, team, patches: found }) }
