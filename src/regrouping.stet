@@ -34,7 +34,9 @@ pub fn improve(
   var best = Seating { seats: copy seats, scatter: room.total }
   if seats.is_empty() { return best }
 
-  steps = min(effort / room.effort_of_a_step(), 20 * seats.size * office.floor.desks.size)
+  // Even a tiny floor needs many steps, since its way out of a split may be to split more teams.
+  enough_steps = 20_000 + 20 * seats.size * office.floor.desks.size
+  steps = min(effort / room.effort_of_a_step(), enough_steps)
   cooling = (coldest / hottest).pow(1.0 / F64(max(steps, 1)))
   var temperature = hottest
   for _ in 0..steps {

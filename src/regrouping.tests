@@ -26,7 +26,7 @@ fn fewest_splits(office: Office, people: [Size], seats: [Seat]) -> Int? {
   fewest.min()
 }
 
-test "it counts splits correctly, and leaves as few as any seating does" (seed: u32) {
+fn expect_fewest_splits(seed: u32) {
   office = small_office(seed)
   teams: List<Size> = [0, 1]
   if not can_seat(office, teams) { return }
@@ -39,6 +39,14 @@ test "it counts splits correctly, and leaves as few as any seating does" (seed: 
   expect scatter.splits == counts.count(count => count > 1)
   expect scatter.extra_patches == counts.sum(count => max(count - 1, 0))
   expect scatter.splits == fewest_splits(office, seats.map(seat => seat.person), [])
+}
+
+test "it counts splits correctly, and leaves as few as any seating does" (seed: u32) {
+  expect_fewest_splits(seed)
+}
+
+test "two teams trade their equipped desks, though that splits both for a while" {
+  expect_fewest_splits(492342717)
 }
 
 test "a team stretches out to join two distant pieces of equipment" (seed: u8) {
