@@ -45,8 +45,8 @@ that have a piece of equipment, and `#` starts a comment.
 Each day's map shows the same grid with a team's tag on each desk, or `___` where it's free:
 
     THURSDAY: 3 of 5 desks in use
-    DES  ___  ~  LEG
-    DES  ___  .  .
+    DES  ___  ~  ___
+    DES  LEG  .  .
 
 | Exit code | Meaning |
 |-|-|
