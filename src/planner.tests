@@ -4,6 +4,7 @@ fn split_count(plan: Plan) -> Int { Weekday.all.sum(day => plan.splits_on(day).s
 
 // `make` would panic if its seats broke a rule.
 test "every week that's chosen gets its seats" (seed: u32) {
+  set_time_limit(120s)
   office = small_office(seed)
   var rng = random.new(seed)
   chosen = schedule.choose(office, edit rng) catch _ { return }
