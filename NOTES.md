@@ -30,5 +30,6 @@
 - Every team needs someone on the roster, and everyone on the roster needs a listed team.
 - The files are UTF-8. A CSV file has to have all of its columns, in any order. Other columns and
   empty rows are ignored.
+- A line ends with LF or CR LF. Any other line break inside a line of the map is refused.
 - A blank line between two rows of the map separates them, as a row of `.` would.
 - A desk's name has a letter or a digit in it, so that a wall drawn as `|` is refused and not sat at.

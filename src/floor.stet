@@ -26,6 +26,7 @@ pub fn read(text: Str) -> Floor {
   var floor = Floor { desks: [], rows: [] }, desk_by_key = Map<Text, Size>()
   var equipment_lines = List<(Int, Str)>(), follows_blank_line = false
   for index, whole_line in text.lines() {
+    check_is_one_line(whole_line, index + 1)
     (line, comment) = whole_line.cut('#')
     if line.has(':') {
       equipment_lines.push((index + 1, line))
@@ -42,6 +43,16 @@ pub fn read(text: Str) -> Floor {
   for (line_number, line) in equipment_lines { floor.add_equipment(line, line_number, desk_by_key) }
   floor.link_neighbors()
   floor
+}
+
+// An editor may start a new line at any of these. Reading one as a space would join two rows end to
+// end, and make neighbors of desks that the manager sees on opposite sides of the floor.
+fn check_is_one_line(text: Str, line: Int) {
+  if unicode.trim(text)
+      .char_list()
+      .any(c => c is '\u{b}'..='\r' | '\u{85}' | '\u{2028}' | '\u{2029}') {
+    fail Mistake { line, message: "a line has to end with LF or CR LF" }
+  }
 }
 
 fn Floor.add_row_of_gaps(edit self) {

@@ -35,6 +35,13 @@ test "a mistake is reported with its line" {
     == "2: this row has 1 cell, but the first has 2 (write . where there's no desk)"
 }
 
+test "two rows aren't read as one, whatever ends the first" {
+  ending = each("\r", "\u{b}", "\u{c}", "\u{85}", "\u{2028}", "\u{2029}")
+  expect mistake_in("a b{each("", " # north")}{ending}c d")
+    == "1: a line has to end with LF or CR LF"
+  expect neighbors_of("a b{ending}\nc d", "b") == "a d"
+}
+
 type Symbol = desk | aisle | gap
 
 test "neighbors are in line, with only aisles between them" (symbols: [[Symbol; 4]; 4]) {
