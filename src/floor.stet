@@ -16,16 +16,54 @@ pub data Desk {
 pub type Cell = desk(Size) | aisle | gap
 
 // Everywhere else, a desk is known by its position in `desks`. The rows are all equally long.
-pub data Floor { desks: List<Desk>, rows: List<List<Cell>> }
+pub type Floor { pub readonly desks: List<Desk>, pub readonly rows: List<List<Cell>> }
+  claim every a, desk in @desks {
+    every b in desk.neighbors { b < @desks.size and @desks[b].neighbors.has(a) }
+  }
 
 pub fn Floor.are_neighbors(self, a: Size, b: Size) -> Bool {
+  claim result == (@desks.get(b) is some(desk) and desk.neighbors.has(a))  // It goes both ways.
+
   @desks.get(a) is some(desk) and desk.neighbors.has(b)
 }
 
+// In some row or column of the map, there's nothing between the two desks but aisles.
+pub spec fn are_adjacent(rows: [List<Cell>], a: Int, b: Int) -> Bool {
+  (any row in rows { adjoin(row, a, b) })
+    or (rows.size > 0 and any x in 0..rows[0].size { adjoin(column_of(rows, x), a, b) })
+}
+
+spec fn column_of(rows: [List<Cell>], x: Int) -> [Cell] { rows.map(row => row.get(x) else :gap) }
+
+spec fn adjoin(cells: [Cell], a: Int, b: Int) -> Bool {
+  any at in 0..cells.size { links(cells, at, a, b) or links(cells, at, b, a) }
+}
+
+// Desk `b` is at `at`, and the last thing before it that isn't an aisle is desk `a`.
+spec fn links(cells: [Cell], at: Int, a: Int, b: Int) -> Bool {
+  cells.get(at) is some(:desk(desk)) and desk == b and ends_with_desk(cells, at, a)
+}
+
+spec fn ends_with_desk(cells: [Cell], end: Int, a: Int) -> Bool {
+  end <= cells.size and any at in 0..end {
+    cells[at] is :desk(desk)
+      and desk == a
+      and every between in at + 1..end { cells[between] is :aisle }
+  }
+}
+
 pub fn read(text: Str) -> Floor {
+  claim if succeeds {
+    every a: Size, b: Size {
+      result.are_neighbors(a, b) == are_adjacent(result.rows, a, b)
+    }
+  }
+
   var floor = Floor { desks: [], rows: [] }, desk_by_key = Map<Text, Size>()
   var equipment_lines = List<(Int, Str)>(), follows_blank_line = false
   for index, whole_line in text.lines() {
+    invariant floor.is_unlinked()
+
     check_is_one_line(whole_line, index + 1)
     (line, comment) = whole_line.cut('#')
     if line.has(':') {
@@ -40,9 +78,18 @@ pub fn read(text: Str) -> Floor {
   }
 
   if floor.desks.is_empty() { fail Mistake { line: 1, message: "the map has no desks" } }
-  for (line_number, line) in equipment_lines { floor.add_equipment(line, line_number, desk_by_key) }
+  for (line_number, line) in equipment_lines {
+    invariant floor.is_unlinked()
+
+    floor.add_equipment(line, line_number, desk_by_key)
+  }
+
   floor.link_neighbors()
   floor
+}
+
+spec fn Floor.is_unlinked(self) -> Bool {
+  every desk in @desks { desk.neighbors.size == 0 }
 }
 
 // An editor may start a new line at any of these. Reading one as a space would join two rows end to
@@ -60,6 +107,8 @@ fn Floor.add_row_of_gaps(edit self) {
 }
 
 fn Floor.add_row(edit self, text: Str, line: Int, edit desk_by_key: Map<Text, Size>) {
+  claim if (old self).is_unlinked() { @is_unlinked() }
+
   var row = List<Cell>()
   for word in unicode.words(text) {
     match word {
@@ -79,6 +128,8 @@ fn Floor.add_row(edit self, text: Str, line: Int, edit desk_by_key: Map<Text, Si
 }
 
 fn Floor.add_desk(edit self, word: Str, line: Int, edit desk_by_key: Map<Text, Size>) -> Size {
+  claim if (old self).is_unlinked() { @is_unlinked() }
+
   name = input.read_name(word, "desk's name", line)
 
   // Otherwise a wall that's drawn as | or --- would be given to someone to sit at.
@@ -97,6 +148,8 @@ fn Floor.add_desk(edit self, word: Str, line: Int, edit desk_by_key: Map<Text, S
 }
 
 fn Floor.add_equipment(edit self, text: Str, line: Int, desk_by_key: Map<Text, Size>) {
+  claim if (old self).is_unlinked() { @is_unlinked() }
+
   (before, some(desk_names)) = text.cut(':') else panic("an equipment line has a colon")
   item = input.key(input.read_name(before, "equipment's name", line))
   for name in unicode.words(desk_names) {
@@ -107,26 +160,68 @@ fn Floor.add_equipment(edit self, text: Str, line: Int, desk_by_key: Map<Text, S
 }
 
 fn Floor.link_neighbors(edit self) {
+  claim @rows == old @rows
+  claim every a: Size, b: Size {
+    @are_neighbors(a, b) == ((old self).are_neighbors(a, b) or are_adjacent(@rows, a, b))
+  }
+
   rows = copy @rows
-  for row in rows { @link_along(row) }
-  for column in 0..rows[0].size { @link_along(rows.map(row => row[column])) }
+  for y, row in rows {
+    invariant every a: Size, b: Size {
+      @are_neighbors(a, b)
+        == ((old self).are_neighbors(a, b) or any done in 0..y { adjoin(rows[done], a, b) })
+    }
+
+    @link_along(row)
+  }
+
+  spec across = self
+  for x in 0..rows[0].size {
+    invariant every a: Size, b: Size {
+      @are_neighbors(a, b)
+        == (across.are_neighbors(a, b) or any done in 0..x { adjoin(column_of(rows, done), a, b) })
+    }
+
+    column = rows.map(row => row[x])
+    prove identical(column, column_of(rows, x))
+    @link_along(column)
+  }
 }
 
 // Makes neighbors of the desks in a row or a column that have nothing but aisles between them.
 fn Floor.link_along(edit self, cells: [Cell]) {
+  claim @rows == old @rows
+  claim every a: Size, b: Size {
+    @are_neighbors(a, b) == ((old self).are_neighbors(a, b) or adjoin(cells, a, b))
+  }
+
   var previous: Size? = none
-  for cell in cells {
+  for at, cell in cells {
+    invariant every a: Size { (previous == a) == ends_with_desk(cells, at, a) }
+    invariant every a: Size, b: Size {
+      @are_neighbors(a, b)
+        == ((old self).are_neighbors(a, b)
+          or any done in 0..at { links(cells, done, a, b) or links(cells, done, b, a) })
+    }
+
     match cell {
       :aisle => {}
       :gap => previous = none
       :desk(desk) => {
-        if previous is some(other) {
-          @desks[desk].neighbors.push(other)
-          @desks[other].neighbors.push(desk)
-        }
-
+        if previous is some(other) { @link(desk, other) }
         previous = desk
       }
     }
   }
+}
+
+fn Floor.link(edit self, one: Size, other: Size) {
+  claim @rows == old @rows
+  claim every a: Size, b: Size {
+    @are_neighbors(a, b)
+      == ((old self).are_neighbors(a, b) or (a, b) == (one, other) or (a, b) == (other, one))
+  }
+
+  @desks[one].neighbors.push(other)
+  @desks[other].neighbors.push(one)
 }
