@@ -56,6 +56,7 @@ pub fn Plan.desks_of(self, team: Size, day: Weekday) -> List<Size> {
     if @office.people[seat.person].team == team { result.has(seat.desk) }
   }
 
+  claim result.all_distinct(desk => desk)
   claim every desk in result {
     any seat in @seating[Int(day)] {
       seat.desk == desk and @office.people[seat.person].team == team
@@ -74,6 +75,14 @@ pub fn Plan.splits_on(self, day: Weekday) -> List<Split> {
       == (patches.find(@office.floor, @desks_of(team, day)).size > 1)
   }
 
+  // Each is listed once, with the patches that its people really sit in.
+  claim result.all_distinct(split => split.team)
+  claim every split in result {
+    split.day == day
+      and split.team < @office.teams.size
+      and patches.are_the_patches(@office.floor, @desks_of(split.team, day), split.patches)
+  }
+
   var splits = List<Split>()
   for team in 0..@office.teams.size {
     invariant every split in splits { split.day == day and split.team < team }
@@ -83,6 +92,50 @@ pub fn Plan.splits_on(self, day: Weekday) -> List<Split> {
   }
 
   splits
+}
+
+// Take any part of the floor, `here`, that has some of a team's people and not all. If none of
+// those inside it is next to one of those outside, the team is listed as split.
+pub proof fn a_split_team_is_listed(plan: Plan, day: Weekday, team: Size, here: [Size]) {
+  require any seat in plan.seating[Int(day)] { plan.is_in_team(seat, team) and here.has(seat.desk) }
+  require any seat in plan.seating[Int(day)] {
+    plan.is_in_team(seat, team) and not here.has(seat.desk)
+  }
+
+  require every inside in plan.seating[Int(day)] {
+    every outside in plan.seating[Int(day)] {
+      if plan.is_in_team(inside, team)
+          and plan.is_in_team(outside, team)
+          and here.has(inside.desk)
+          and not here.has(outside.desk) {
+        not plan.office.floor.are_neighbors(inside.desk, outside.desk)
+      }
+    }
+  }
+
+  claim plan.splits_on(day).any(split => split.day == day and split.team == team)
+
+  patches.no_split_is_missed(plan.office.floor, here, plan.desks_of(team, day))
+}
+
+// A team isn't listed if its desks have an order, `route`, in which each is next to an earlier one.
+pub proof fn a_whole_team_is_not_listed(plan: Plan, day: Weekday, team: Size, route: [Size]) {
+  require patches.is_connected(plan.office.floor, route)
+  require every seat in plan.seating[Int(day)] {
+    if plan.is_in_team(seat, team) { route.has(seat.desk) }
+  }
+
+  require every desk in route {
+    any seat in plan.seating[Int(day)] { plan.is_in_team(seat, team) and seat.desk == desk }
+  }
+
+  claim every split in plan.splits_on(day) { split.team != team }
+
+  patches.no_split_is_made_up(plan.office.floor, route, plan.desks_of(team, day))
+}
+
+spec fn Plan.is_in_team(self, seat: Seat, team: Int) -> Bool {
+  @office.people.get(seat.person) is some(person) and person.team == team
 }
 
 spec fn keeps_the_rules(office: Office, week: [List<Weekday>], seating: [List<Seat>]) -> Bool {
