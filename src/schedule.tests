@@ -26,6 +26,10 @@ fn fewest_missed(office: Office, chosen: [Int]) -> Int? {
   fewest.min()
 }
 
+fn missed_in(office: Office, week: [List<Weekday>]) -> Int {
+  office.overlaps.count(pair => not week[pair.first].any(day => week[pair.second].has(day)))
+}
+
 test "it refuses only when no week fits, and misses as few overlaps as any week does" (seed: u32) {
   office = small_office(seed)
   var rng = random.new(seed)
@@ -40,9 +44,37 @@ test "it refuses only when no week fits, and misses as few overlaps as any week 
   Schedule { week, is_best } = choose(office, edit rng, effort)
   expect is_best
   expect Weekday.all.all(day => can_seat(office, teams_in(week, day)))
-  missed =
-    office.overlaps.filter(pair => not week[pair.first].any(day => week[pair.second].has(day)))
-  expect missed.size == fewest
+  expect missed_in(office, week) == fewest
+}
+
+test "wherever the search is cut short, it promises only what's true" (seed: u32) {
+  office = small_office(seed)
+  fewest = fewest_missed(office, [])
+  for exhaustive_steps in 0..30 {
+    var rng = random.new(seed)
+    Schedule { week, is_best } = choose(office, edit rng, Effort {
+      reshuffles_per_team: 0,
+      exhaustive_steps,
+    }) catch e {
+      if e is Shortage(_) { expect fewest is none }
+      continue
+    }
+
+    expect Weekday.all.all(day => can_seat(office, teams_in(week, day)))
+    if is_best { expect missed_in(office, week) == fewest }
+  }
+}
+
+test "a week isn't called the best until the search has tried the others" {
+  // Only two teams fit on a day, so the three can't all meet. It takes a search to see that.
+  office = office_of("A,1,,B;C\nB,1,,C\nC,1,,", "a,A,\nb,B,\nc,C,", "x y")
+  var rng = random.new(1)
+  effort = Effort { reshuffles_per_team: 200 }
+  cut_short = choose(office, edit rng, Effort { ..effort, exhaustive_steps: each(0, 1, 2) })
+  expect missed_in(office, cut_short.week) == 2 and not cut_short.is_best
+
+  finished = choose(office, edit rng, effort)
+  expect missed_in(office, finished.week) == 2 and finished.is_best
 }
 
 test "teams that want the same desk for different reasons are kept apart" {
