@@ -1,4 +1,7 @@
-import ./samples { can_seat, office_of, small_office }
+import random
+import ./office { Weekday }
+import ./samples { can_seat, office_of, planted_plan, small_office }
+import ./schedule
 
 test "two needs can compete for one desk, though each has enough by itself" {
   office = office_of("A,1,,\nB,1,,", "Ann,A,lamp\nBo,B,arm\nCy,B,", "x y z\nlamp: x\narm: x")
@@ -29,4 +32,25 @@ test "a limit is broken exactly when the teams can't be seated" (seed: u32) {
 
   // No limit may turn away teams that could have been seated.
   expect limits.all(limit => seatable.all(teams => limit.admits(teams)))
+}
+
+test "at full size, no limit turns away a day that's known to fit" (seed: u32) {
+  set_time_limit(120s)
+  planted = planted_plan(seed, 120)
+  office = planted.office
+  days = Weekday.all.map(day => schedule.teams_in(planted.week, day))
+  var rng = random.new(seed), limits = basic_limits(office)
+  for teams in days {
+    expect broken_limit(office, teams) is none
+
+    // Swapping one team for another usually runs short of some mix of equipment.
+    other = rng.below(office.teams.size)
+    changed = rng.sample(teams, teams.size - 1).filter(team => team != other) + [other]
+    if broken_limit(office, changed) is some(limit) {
+      expect not limit.admits(changed)
+      limits.push(limit)
+    }
+  }
+
+  expect limits.all(limit => days.all(teams => limit.admits(teams)))
 }

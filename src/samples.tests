@@ -1,7 +1,8 @@
 // Offices for the tests of other modules, and a slow model of what can be seated.
-import random
+import random { Rng }
 import ./floor
-import ./office { Office, Person }
+import ./office { Office, Overlap, Person, Team, Weekday }
+import ./plan { Plan, Seat }
 import ./sheets
 
 // Takes the rows of the two CSV files, without their headers.
@@ -67,4 +68,56 @@ pub fn plain_office(sizes: [Int], day_count: Int, desk_count: Size) -> Office {
   }
 
   office_of(teams, roster, List.filled_by(desk_count, desk => "d{desk}").join(" "))
+}
+
+// An office that's too large to try every week, but is known to have a plan, because it's made from
+// one. Teams are added until the floor is full, and most people need all that their desks have, so
+// there's little to spare. Most of the overlaps are ones that the plan has.
+pub fn planted_plan(seed: u32, desk_count: Size) -> Plan {
+  var rng = random.new(seed)
+  var office = Office {
+    floor: equipped_row(desk_count, edit rng),
+    teams: [],
+    people: [],
+    overlaps: [],
+  }
+
+  var week = List<List<Weekday>>(), seating = List.filled(5, List<Seat>())
+  for _ in 0..60 {
+    days = rng.sample(Weekday.all, rng.between(1, 4))
+    free = List.filled_by(desk_count, desk => Size(desk)).filter(desk => {
+      days.all(day => seating[Int(day)].all(seat => seat.desk != desk))
+    })
+
+    if free.is_empty() { continue }
+    team = office.teams.size
+    for desk in rng.sample(free, min(free.size, rng.between(2, desk_count / 4))) {
+      person = office.people.size
+      needs = office.floor.desks[desk].equipment.filter(_ => rng.chance(0.9)).sorted()
+      office.people.push(Person { name: "P{person}", team, needs })
+      for day in days { seating[Int(day)].push(Seat { person, desk }) }
+    }
+
+    for other, theirs in week {
+      if rng.chance(if days.any(day => theirs.has(day)) { 0.4 } else { 0.02 }) {
+        office.overlaps.push(Overlap { first: other, second: team })
+      }
+    }
+
+    required_days = days.filter(_ => rng.chance(0.15))
+    office.teams.push(Team { name: "T{team}", day_count: days.size, required_days })
+    week.push(days)
+  }
+
+  Plan.of(office, week, seating) else panic("the office was made to fit the plan")
+}
+
+fn equipped_row(desk_count: Size, edit rng: Rng) -> floor.Floor {
+  desks = List.filled_by(desk_count, desk => "d{desk}")
+  var map = desks.join(" ")
+  for item in 0..rng.between(2, 6) {
+    map.add("\nitem{item}: {rng.sample(desks, rng.between(1, desk_count / 5)).join(" ")}")
+  }
+
+  floor.read(map)
 }

@@ -1,5 +1,5 @@
 import random
-import ./samples { can_seat, office_of, plain_office, small_office }
+import ./samples { can_seat, office_of, plain_office, planted_plan, small_office }
 
 // The model: it tries every week, where a team's days are the bits of a number. Returns the fewest
 // missed overlaps of any week that starts with `chosen`, or none if no such week can be seated.
@@ -75,6 +75,24 @@ test "a week isn't called the best until the search has tried the others" {
 
   finished = choose(office, edit rng, effort)
   expect missed_in(office, finished.week) == 2 and finished.is_best
+}
+
+test "a large office that has a plan is never told that it has none" (seed: u32) {
+  set_time_limit(120s)
+  planted = planted_plan(seed, each(12, 30, 120))
+  office = planted.office
+  var rng = random.new(seed)
+
+  // Without reshuffling, a week that the exhaustive search wrongly skips isn't found another way.
+  effort = Effort { reshuffles_per_team: 0, exhaustive_steps: 2_000 }
+  Schedule { week, is_best } = choose(office, edit rng, effort) catch e {
+    expect e is GaveUp(_)
+    return
+  }
+
+  if is_best {
+    expect missed_in(office, week) <= missed_in(office, planted.week)
+  }
 }
 
 test "teams that want the same desk for different reasons are kept apart" {
