@@ -24,6 +24,10 @@ printf 'A1 A2\nlamp: A2\n' > floor.txt
 expect_exit 0 "$PROGRAM" teams.csv roster.csv floor.txt
 expect_text out 'Ann   Design  A2'
 
+# Standard output is open only for reading here, so the plan can't be written.
+expect_exit 3 sh -c '"$PROGRAM" teams.csv roster.csv floor.txt 1< floor.txt'
+expect_text err 'desks: the output is incomplete'
+
 printf 'A1 A2\n' > bare.txt
 expect_exit 1 "$PROGRAM" teams.csv roster.csv bare.txt
 expect_text err 'Ann needs a desk with lamp'
