@@ -15,7 +15,11 @@ pub data Limit {
   demand: List<Int>,  // For each team, how many of its people can only sit in the group.
 }
 
-pub fn Limit.demand_of(self, teams: [Size]) -> Int { teams.sum(team => @demand[team]) }
+pub fn Limit.demand_of(self, teams: [Size]) -> Int {
+  claim result == teams.sum(team => @demand.get(team) else 0)
+
+  teams.sum(team => @demand[team])
+}
 
 pub fn Limit.admits(self, teams: [Size]) -> Bool { @demand_of(teams) <= @desk_count }
 

@@ -22,6 +22,8 @@ pub fn choose(office: Office, edit rng: Rng, effort: Effort = Effort {}) -> Sche
 
   // Each round adds a limit that the last week broke, so no week comes up twice.
   loop {
+    invariant every limit in limits { limit.describes(office) }
+
     if shortage.find(office, limits) is some(found) { fail found }
     schedule = best_within(office, limits, effort, edit rng)
     broken =
