@@ -11,8 +11,8 @@ part proofs/capacity
 // seated exactly when they fit within every such limit (Hall's theorem).
 pub data Limit {
   kinds: List<List<Text>>,  // A desk is in the group if it has all the items of one of these.
-  desk_count: Int,
-  demand: List<Int>,  // For each team, how many of its people can only sit in the group.
+  desk_count: Size,
+  demand: List<Size>,  // For each team, how many of its people can only sit in the group.
 }
 
 pub fn Limit.demand_of(self, teams: [Size]) -> Int {
@@ -95,7 +95,7 @@ fn broadest(kinds: [List<Text>]) -> List<List<Text>> {
 fn limit_for(office: Office, kinds: [List<Text>]) -> Limit {
   claim result.describes(office)
 
-  var demand = List.filled(office.teams.size, 0)
+  var demand = List<Size>.filled(office.teams.size, 0)
   for at, person in office.people {
     invariant demand.size == office.teams.size
     invariant every team, count in demand {

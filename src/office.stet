@@ -19,7 +19,7 @@ pub data Team { name: Text, day_count: DayCount, required_days: List<Weekday> = 
 pub data Person { name: Text, team: Size, needs: List<Text> = [] }
 
 // Two teams that hope to be in on the same day at least once a week.
-pub data Overlap { first: Size, second: Size }
+pub data Overlap { first: Size, second: Size } where first != second
 
 pub data Office { floor: Floor, teams: List<Team>, people: List<Person>, overlaps: List<Overlap> }
 
