@@ -1,7 +1,11 @@
 // Tries every week, skipping those that can't fit or can't beat the best so far. Only this search
 // can show that no week fits, or that none has more overlaps.
 import ./capacity { Limit }
-import ./draft { Draft, swapped }
+import ./draft { Days, Draft, excess_means_overfull, load_after_change, swapped }
+import ./proofs/problem { Problem, Week, days_at, load_of, share_of }
+import ./proofs/sums
+
+part proofs/room
 
 // If `is_complete`, nothing is better than `best`, and if that's none, no week fits.
 pub data Outcome { best: Draft?, is_complete: Bool }
@@ -67,6 +71,10 @@ fn Search.could_improve(self) -> Bool {
 }
 
 fn Search.has_room(self, depth: Size) -> Bool {
+  claim if @is_at(depth) and not result { @draft.problem().none_beats(@draft.choices, none) } by {
+    no_room_means_no_week(self, depth)
+  }
+
   if @draft.excess > 0 { return false }
   for index, limit in @draft.limits {
     outlook = @outlooks[index][depth]
@@ -78,18 +86,34 @@ fn Search.has_room(self, depth: Size) -> Bool {
 }
 
 fn hardest_first(blank: Draft) -> List<Size> {
+  claim sums.are_among(result, blank.options.size)
+  claim every team in 0..blank.options.size { result.any(other => other == team) }
+
   List.filled_by(blank.options.size, team => Size(team)).sorted_by(team => {
     (blank.options[team].size > 1, -blank.limits.sum(limit => limit.demand[team]))
   })
 }
 
 fn outlooks_for(blank: Draft, limit: Limit, order: [Size]) -> List<Outlook> {
+  claim are_outlooks(result, blank.problem(), limit, order)
+
   var outlook = Outlook { weekly_demand: 0, usable: List.filled(limit.desk_count + 1, 0) }
   var outlooks: List<Outlook> = [outlook]
-  for _, team in reverse order {
+  for depth, team in reverse order {
+    invariant outlook.is_for(blank.problem(), limit, order, depth)
+    invariant outlooks.size == order.size - depth + 1
+    invariant every at, earlier in outlooks {
+      earlier.is_for(blank.problem(), limit, order, order.size - at)
+    }
+
     demand = limit.demand[team]
     outlook.weekly_demand += demand * blank.options[team][0].count(is_in => is_in)
     for free in reverse demand..limit.desk_count + 1 {
+      invariant outlook.usable.size == limit.desk_count + 1
+      invariant every at, count in outlook.usable {
+        count == most_usable(limit, order, if at < free { depth + 1 } else { depth }, at)
+      }
+
       outlook.usable[free] = max(outlook.usable[free], outlook.usable[free - demand] + demand)
     }
 

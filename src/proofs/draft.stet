@@ -29,6 +29,12 @@ spec fn overflow(limit: Limit, loads: [Int; 5]) -> Int {
   loads.sum(load => max(load - limit.desk_count, 0))
 }
 
+pub proof fn excess_means_overfull(draft: Draft) {
+  claim (draft.excess <= 0) == every index, limit in draft.limits {
+    every load in draft.loads[index] { load <= limit.desk_count }
+  }
+}
+
 proof fn excess_after_change(limits: [Limit], before: [[Int; 5]], after: [[Int; 5]], index: Int) {
   require 0 <= index < limits.size and limits.size == before.size == after.size
   require every other in 0..limits.size { other == index or before[other] == after[other] }
@@ -43,7 +49,7 @@ proof fn excess_after_change(limits: [Limit], before: [[Int; 5]], after: [[Int; 
   )
 }
 
-proof fn load_after_change(limit: Limit, choices: [Days?], team: Int, choice: Days?, day: Int) {
+pub proof fn load_after_change(limit: Limit, choices: [Days?], team: Int, choice: Days?, day: Int) {
   require 0 <= team < choices.size
 
   spec after = choices.with_item_at(team, choice)

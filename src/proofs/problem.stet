@@ -32,3 +32,40 @@ pub spec fn days_at(choices: [Days?], team: Int) -> Days? {
 pub spec fn are_apart(ours: Days?, theirs: Days?) -> Bool {
   ours is some(a) and theirs is some(b) and every day in 0..5 { not (a[day] and b[day]) }
 }
+
+// Every team is placed, and no day is over a limit.
+pub spec fn Problem.fits(self, week: [Days?]) -> Bool {
+  week.size == @options.size
+    and (every choice in week { choice is not none })
+    and every limit in @limits {
+      every day in 0..5 { load_of(limit, week, day) <= limit.desk_count }
+    }
+}
+
+// `week` fits, gives each team days that it accepts, and keeps those that `choices` has given.
+pub spec fn Problem.is_solved_by(self, week: [Days?], choices: [Days?]) -> Bool {
+  @fits(week)
+    and choices.size == week.size
+    and (every team, choice in week { choice is some(days) and @options[team].has(days) })
+    and every team, choice in choices { choice is none or choice == week[team] }
+}
+
+pub spec data Week { choices: List<Days?> }
+
+// However `choices` is completed, at least `bound` overlaps are missed. A bound of none means that
+// it can't be completed at all.
+pub spec fn Problem.none_beats(self, choices: [Days?], bound: Int?) -> Bool {
+  opaque
+
+  every week: Week {
+    if @is_solved_by(week.choices, choices) {
+      is_at_most(bound, missed_of(@overlaps, week.choices))
+    }
+  }
+}
+
+// Here none stands for infinity.
+pub spec fn is_at_most(bound: Int?, other: Int?) -> Bool {
+  high = other else return true
+  bound is some(low) and low <= high
+}
