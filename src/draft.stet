@@ -1,7 +1,7 @@
 // A week that's being worked on, with the running totals that the searches need.
 import ./capacity { Limit }
 import ./office { Office, Overlap, Team, Weekday }
-import ./proofs/problem { Problem, are_apart, days_at, load_of, missed_of, share_of }
+import ./proofs/problem { Problem, are_apart, days_at, load_of, mirrored, missed_of, share_of }
 
 part proofs/draft
 
@@ -46,6 +46,8 @@ pub fn share_a_day(a: Days, b: Days) -> Bool {
 }
 
 pub fn swapped(take days: Days, a: Size, b: Size) -> Days {
+  claim result == mirrored(old days, a, b)
+
   days.swap(a, b)
   days
 }
@@ -68,6 +70,11 @@ pub type Draft {
   claim @excess == excess_of(@limits, @loads)
   claim @missed == missed_of(@overlaps, @choices)
   claim every team, partners in @partners { partners == partners_in(@overlaps, team) }
+
+// The draft is a finished week for `problem`, within its limits.
+pub spec fn Draft.solves(self, problem: Problem) -> Bool {
+  identical(@problem(), problem) and problem.fits(@choices)
+}
 
 pub spec fn Draft.problem(self) -> Problem {
   Problem { limits: @limits, options: @options, overlaps: @overlaps }

@@ -1,11 +1,14 @@
 // Tries every week, skipping those that can't fit or can't beat the best so far. Only this search
 // can show that no week fits, or that none has more overlaps.
 import ./capacity { Limit }
-import ./draft { Days, Draft, excess_means_overfull, load_after_change, swapped }
-import ./proofs/problem { Problem, Week, days_at, load_of, share_of }
+import ./draft { Days, Draft, excess_means_overfull, load_after_change, no_days, swapped }
+import ./proofs/problem {
+  Problem, Week, are_apart, bound_applies, bound_can_drop, counterpart, days_at, is_at_most,
+  load_of, mirrored, missed_of, misses_stay, share_of,
+}
 import ./proofs/sums
 
-part proofs/room
+part proofs/room, proofs/twins
 
 // If `is_complete`, nothing is better than `best`, and if that's none, no week fits.
 pub data Outcome { best: Draft?, is_complete: Bool }
@@ -13,6 +16,14 @@ pub data Outcome { best: Draft?, is_complete: Bool }
 // `blank` has no team placed, and `known` is a week that fits. The effort is counted in steps and
 // not in time, so that the same input gives the same plan on any machine.
 pub fn search(blank: Draft, take known: Draft?, max_steps: Int) -> Outcome {
+  proved require keeps_day_counts(blank.problem())
+    and every choice in blank.choices { choice is none }
+  proved require if known is some(week) { week.solves(blank.problem()) }
+  claim if result.best is some(best) { best.solves(blank.problem()) }
+  claim if result.is_complete {
+    blank.problem().none_beats(blank.choices, result.best?.missed)
+  }
+
   order = hardest_first(blank)
   var state = Search {
     draft: blank,
@@ -43,34 +54,70 @@ type Twins { earlier: Size, later: Size }
 
 // Places the teams from `depth` on in every way. Returns false if it ran out of steps.
 fn Search.explore(edit self, depth: Size, twins: [Twins]) -> Bool {
-  if not @could_improve() or not @has_room(depth) { return true }
+  spec problem = (old @draft).problem()
+  spec choices = old @draft.choices
+  proved require @is_at(depth) and every pair in twins { pair.are_alike_in(problem, choices) }
+  proved require if @best is some(best) { best.solves(problem) }
+  claim identical(@draft.problem(), problem) and @order == old @order and @outlooks == old @outlooks
+  claim if @best is some(best) { best.solves(problem) }
+  claim is_at_most(@best?.missed, (old @best)?.missed)
+  claim if result {
+    @draft.choices == choices and problem.none_beats(choices, @best?.missed)
+  }
+
+  if not @could_improve() { return true }
+  if not @has_room(depth) {
+    proof bound_can_drop(problem, choices, none, @best?.missed)
+    return true
+  }
+
   if depth == @order.size {
+    proof excess_means_overfull(@draft)
+    proof misses_stay(problem, choices, @draft.missed)
     @best = @draft
     return true
   }
 
   team = @order[depth]
-  for days in @draft.options[team].sorted_by(days => @draft.misses(team, days)) {
+  options = @draft.options[team].sorted_by(days => @draft.misses(team, days))
+  for at, days in options {
+    invariant identical(@draft.problem(), problem)
+      and @order == old @order
+      and @outlooks == old @outlooks
+    invariant @draft.choices == choices and is_at_most(@best?.missed, (old @best)?.missed)
+    invariant if @best is some(best) { best.solves(problem) }
+    invariant has_tried(problem, choices, team, twins, options[..at], @best?.missed)
+
     if twins.any(pair => days[pair.later] and not days[pair.earlier]) { continue }
     if @steps_left == 0 { return false }
     @steps_left -= 1
+    spec bound = @best?.missed
     @draft.place(team, days)
     if not @explore(depth + 1, twins.filter(pair => days[pair.earlier] == days[pair.later])) {
       return false
     }
 
     @draft.place(team, none)
-    if not @could_improve() { break }
+    prove @draft.choices == choices
+    proof tried_stay_tried(problem, choices, team, twins, options[..at], bound, @best?.missed)
+    if not @could_improve() { return true }
   }
 
+  proof skipping_loses_nothing(problem, choices, team, twins, options, @best?.missed)
   true
 }
 
 fn Search.could_improve(self) -> Bool {
+  claim if result { is_at_most(@draft.missed, @best?.missed) }
+  claim if not result { @draft.problem().none_beats(@draft.choices, @best?.missed) } by {
+    misses_stay(@draft.problem(), @draft.choices, @best?.missed)
+  }
+
   if @best is some(best) { @draft.missed < best.missed } else { true }
 }
 
 fn Search.has_room(self, depth: Size) -> Bool {
+  claim if result { @draft.excess <= 0 }
   claim if @is_at(depth) and not result { @draft.problem().none_beats(@draft.choices, none) } by {
     no_room_means_no_week(self, depth)
   }
@@ -124,6 +171,8 @@ fn outlooks_for(blank: Draft, limit: Limit, order: [Size]) -> List<Outlook> {
 }
 
 fn interchangeable_days(blank: Draft) -> List<Twins> {
+  claim every pair in result { pair.are_alike_in(blank.problem(), []) }
+
   var twins = List<Twins>()
   for later in 0..5 {
     for earlier in 0..later {
