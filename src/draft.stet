@@ -1,7 +1,9 @@
 // A week that's being worked on, with the running totals that the searches need.
 import ./capacity { Limit }
 import ./office { Office, Overlap, Team, Weekday }
-import ./proofs/problem { Problem, are_apart, days_at, load_of, mirrored, missed_of, share_of }
+import ./proofs/problem {
+  Problem, are_apart, choices_of, days_at, days_of, load_of, mirrored, missed_of, share_of,
+}
 
 part proofs/draft
 
@@ -180,6 +182,8 @@ pub fn Draft.misses(self, team: Size, choice: Days?) -> Int {
 }
 
 pub fn Draft.week(self) -> List<List<Weekday>> {
+  claim choices_of(result) == @choices
+
   @choices.map(choice => {
     days = choice else panic("a finished draft has days for every team")
     Weekday.all.filter(day => days[Int(day)])

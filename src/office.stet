@@ -22,6 +22,7 @@ pub data Person { name: Text, team: Size, needs: List<Text> = [] }
 pub data Overlap { first: Size, second: Size } where first != second
 
 pub data Office { floor: Floor, teams: List<Team>, people: List<Person>, overlaps: List<Overlap> }
+  where overlaps.all(overlap => overlap.first < teams.size and overlap.second < teams.size)
 
 pub fn Office.headcount(self, team: Int) -> Int { @people.count(person => person.team == team) }
 

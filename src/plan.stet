@@ -37,9 +37,7 @@ pub fn Plan.of(
 }
 
 pub fn Plan.missed_overlaps(self) -> List<Overlap> {
-  require @office.overlaps.all(
-    overlap => overlap.first < @week.size and overlap.second < @week.size
-  )
+  claim result.size == missed_count(@office.overlaps, @week)
   claim every overlap in result { @office.overlaps.has(overlap) }
   claim every overlap in @office.overlaps {
     result.has(overlap) == every day in @week[overlap.first] { not @week[overlap.second].has(day) }
@@ -48,6 +46,29 @@ pub fn Plan.missed_overlaps(self) -> List<Overlap> {
   @office.overlaps.filter(overlap => {
     not @week[overlap.first].any(day => @week[overlap.second].has(day))
   })
+}
+
+pub spec fn missed_count(overlaps: [Overlap], week: [List<Weekday>]) -> Int {
+  overlaps.count(overlap => is_missed(overlap, week))
+}
+
+pub spec fn is_missed(overlap: Overlap, week: [List<Weekday>]) -> Bool {
+  week.get(overlap.first) is some(ours)
+    and week.get(overlap.second) is some(theirs)
+    and every day in ours { not theirs.has(day) }
+}
+
+// These two speak of every plan that keeps the rules, whether or not a search would find it.
+pub spec fn has_no_plan(office: Office) -> Bool {
+  every plan: Plan { plan.office != office }
+}
+
+pub spec fn no_plan_misses_fewer(office: Office, week: [List<Weekday>]) -> Bool {
+  every plan: Plan {
+    if plan.office == office {
+      missed_count(office.overlaps, week) <= missed_count(office.overlaps, plan.week)
+    }
+  }
 }
 
 // The desks that a team's people have on a day.

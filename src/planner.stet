@@ -3,15 +3,20 @@ import random { Rng }
 import ./distances { Distances }
 import ./growing
 import ./office { Office, Weekday }
-import ./plan { Plan }
+import ./plan { Plan, has_no_plan, no_plan_misses_fewer }
 import ./regrouping { Seating }
 import ./schedule
+import ./shortage { Shortage }
 
 // `has_most_overlaps` is true if it's certain that no other week has more of them.
 pub data Outcome { plan: Plan, has_most_overlaps: Bool }
 
 // The same office and seed always give the same plan.
 pub fn make(office: Office, seed: Int) -> Outcome {
+  claim if fails Shortage(_) { has_no_plan(office) }
+  claim if succeeds { result.plan.office == office }
+  claim if succeeds and result.has_most_overlaps { no_plan_misses_fewer(office, result.plan.week) }
+
   var rng = random.new(seed)
   chosen = schedule.choose(office, edit rng)
   distances = Distances(office.floor)

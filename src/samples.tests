@@ -98,14 +98,14 @@ pub fn planted_plan(seed: u32, desk_count: Size) -> Plan {
       for day in days { seating[Int(day)].push(Seat { person, desk }) }
     }
 
+    required_days = days.filter(_ => rng.chance(0.15))
+    office.teams.push(Team { name: "T{team}", day_count: days.size, required_days })
     for other, theirs in week {
       if rng.chance(if days.any(day => theirs.has(day)) { 0.4 } else { 0.02 }) {
         office.overlaps.push(Overlap { first: other, second: team })
       }
     }
 
-    required_days = days.filter(_ => rng.chance(0.15))
-    office.teams.push(Team { name: "T{team}", day_count: days.size, required_days })
     week.push(days)
   }
 

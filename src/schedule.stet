@@ -1,11 +1,17 @@
 // Chooses each team's weekdays.
 import random { Rng }
 import ./capacity { Limit }
-import ./draft { Draft }
+import ./draft { Days, Draft, accepts }
 import ./exhaustive
-import ./office { Office, Weekday }
+import ./office { Office, Overlap, Weekday }
+import ./plan { Plan, has_no_plan, missed_count, no_plan_misses_fewer }
+import ./proofs/problem {
+  Problem, Week, bound_applies, choices_of, days_of, is_at_most, load_of, missed_of,
+}
 import ./reshuffling
 import ./shortage { Shortage }
+
+part proofs/schedule
 
 // `is_best` is true if it's certain that no other week has more of the overlaps.
 pub data Schedule { week: List<List<Weekday>>, is_best: Bool }
@@ -18,13 +24,23 @@ pub data Effort { reshuffles_per_team: Int = 100_000, exhaustive_steps: Int = 4_
 
 // Every day of the result can be seated. Fails with a Shortage only if no such week exists.
 pub fn choose(office: Office, edit rng: Rng, effort: Effort = Effort {}) -> Schedule {
+  claim if fails Shortage(_) { has_no_plan(office) }
+  claim if succeeds and result.is_best { no_plan_misses_fewer(office, result.week) }
+
   var limits = capacity.basic_limits(office)
 
   // Each round adds a limit that the last week broke, so no week comes up twice.
   loop {
     invariant every limit in limits { limit.describes(office) }
 
-    if shortage.find(office, limits) is some(found) { fail found }
+    if shortage.find(office, limits) is some(found) {
+      prove every plan: Plan { plan.office != office } by {
+        shortage.rules_out_every_plan(found, plan)
+      }
+
+      fail found
+    }
+
     schedule = best_within(office, limits, effort, edit rng)
     broken =
       Weekday.all.filter_map(day => { capacity.broken_limit(office, teams_in(schedule.week, day)) })
@@ -39,15 +55,23 @@ pub fn teams_in(week: [List<Weekday>], day: Weekday) -> List<Size> {
 }
 
 fn best_within(office: Office, limits: [Limit], effort: Effort, edit rng: Rng) -> Schedule {
-  // Leaving out the hopeless overlaps lets the search stop as soon as it has all the others.
-  hopeful = office.overlaps.filter(overlap => {
-    shortage.obstacle(office, overlap, teams => limits.all(limit => limit.admits(teams))) is none
-  })
+  proved require every limit in limits { limit.describes(office) }
+  claim if fails Shortage(_) { has_no_plan(office) }
+  claim if succeeds and result.is_best { no_plan_misses_fewer(office, result.week) }
 
-  blank = Draft(office, limits, hopeful)
+  blank = Draft(office, limits, hopeful_overlaps(office, limits))
+  proof day_counts_are_kept(blank.problem(), office)
   reshuffles = effort.reshuffles_per_team * office.teams.size
   known = reshuffling.improve(blank, reshuffles, edit rng)
   outcome = exhaustive.search(blank, known, effort.exhaustive_steps)
+  prove every plan: Plan {
+    if outcome.is_complete and plan.office == office {
+      is_at_most(outcome.best?.missed, missed_count(blank.overlaps, plan.week))
+    }
+  } by {
+    bound_applies_to_plan(blank, outcome.best?.missed, plan)
+  }
+
   var best = outcome.best else {
     if outcome.is_complete { fail Shortage.no_week_fits }
     fail GaveUp {}
@@ -59,5 +83,22 @@ fn best_within(office: Office, limits: [Limit], effort: Effort, edit rng: Rng) -
       reshuffling.improve(best, reshuffles, edit rng) else panic("it starts from a week that fits")
   }
 
-  Schedule { week: best.week(), is_best: outcome.is_complete or best.missed == 0 }
+  week = best.week()
+  proof misses_agree(blank.overlaps, week)
+  Schedule { week, is_best: outcome.is_complete or best.missed == 0 }
+}
+
+// Leaving out the hopeless overlaps lets the search stop as soon as it has all the others.
+fn hopeful_overlaps(office: Office, limits: [Limit]) -> List<Overlap> {
+  proved require every limit in limits { limit.describes(office) }
+  claim stand_in_for(result, office.overlaps, office)
+
+  var hopeful = List<Overlap>()
+  for at, overlap in office.overlaps {
+    invariant stand_in_for(hopeful, office.overlaps[..at], office)
+
+    if not shortage.is_hopeless(office, limits, overlap) { hopeful.push(overlap) }
+  }
+
+  hopeful
 }

@@ -2,7 +2,8 @@
 import ./capacity { Limit }
 import ./draft
 import ./office { Office, Overlap, Team, Weekday }
-import ./plan { Plan }
+import ./plan { Plan, is_missed }
+import ./proofs/problem { days_of }
 import ./proofs/sums
 
 part proofs/shortage
@@ -95,18 +96,49 @@ pub type Obstacle = no_common_day | too_few_desks
 // Returns what rules an overlap out, whichever days the other teams are given. `can_seat` says
 // whether some teams can all be in together.
 pub fn obstacle(office: Office, overlap: Overlap, can_seat: fn([Size]) -> Bool) -> Obstacle? {
-  pair = [overlap.first, overlap.second]
-  common_days = Weekday.all.filter(day => {
-    pair.all(team => draft.options_for(office.teams[team]).any(days => days[Int(day)]))
-  })
-
+  common_days = Weekday.all.filter(day => could_both_come(office, overlap, day))
   if common_days.is_empty() { return :no_common_day }
   for day in common_days {
-    teams = teams_tied_to(office, day).filter(team => not pair.has(team)) + pair
-    if can_seat(teams) { return none }
+    if can_seat(teams_if_they_meet(office, overlap, day)) { return none }
   }
 
   :too_few_desks
+}
+
+// Returns true only if every plan misses the overlap.
+pub fn is_hopeless(office: Office, limits: [Limit], overlap: Overlap) -> Bool {
+  proved require office.overlaps.has(overlap) and every limit in limits { limit.describes(office) }
+  claim if result {
+    every plan: Plan {
+      if plan.office == office { is_missed(overlap, plan.week) }
+    }
+  } by {
+    prove every plan: Plan, day: Weekday {
+      if plan.office == office {
+        not (plan.week[overlap.first].has(day) and plan.week[overlap.second].has(day))
+      }
+    } by {
+      meeting_is_possible(plan, limits, overlap, day)
+    }
+  }
+
+  obstacle(office, overlap, teams => limits.all(limit => limit.admits(teams))) is not none
+}
+
+fn could_both_come(office: Office, overlap: Overlap, day: Weekday) -> Bool {
+  claim result == could_meet_on(office, overlap, day)
+
+  [overlap.first, overlap.second].all(
+    team => draft.options_for(office.teams[team]).any(days => days[Int(day)])
+  )
+}
+
+// The teams that would have to be in on `day`, for the overlap to be then.
+fn teams_if_they_meet(office: Office, overlap: Overlap, day: Weekday) -> List<Size> {
+  claim if office.overlaps.has(overlap) { come_if_they_meet(office, overlap, day, result) }
+
+  pair = [overlap.first, overlap.second]
+  teams_tied_to(office, day).filter(team => not pair.has(team)) + pair
 }
 
 // The teams that have no choice but to be in on `day`.

@@ -1,7 +1,7 @@
 // The choice of days as the searches see it, in words that their claims can use.
 import ../capacity { Limit }
 import ../draft { Days }
-import ../office { Overlap }
+import ../office { Overlap, Weekday }
 
 // What the searches have to solve. It stays the same as teams are placed.
 pub spec data Problem { limits: List<Limit>, options: List<List<Days>>, overlaps: List<Overlap> }
@@ -114,4 +114,19 @@ pub spec fn mirrored(days: Days, a: Int, b: Int) -> Days {
 
 pub spec fn counterpart(day: Int, a: Int, b: Int) -> Int {
   if day == a { b } else if day == b { a } else { day }
+}
+
+// A plan's week, in the form that a draft has it.
+pub spec fn choices_of(week: [List<Weekday>]) -> [Days?] { week.map(days => some(days_of(days))) }
+
+pub spec fn days_of(days: [Weekday]) -> Days {
+  claim every day in Weekday.all { result[Int(day)] == days.has(day) }
+
+  [
+    days.has(:monday),
+    days.has(:tuesday),
+    days.has(:wednesday),
+    days.has(:thursday),
+    days.has(:friday),
+  ]
 }
