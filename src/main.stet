@@ -7,6 +7,7 @@ import system
 import ./floor
 import ./input
 import ./office { Office }
+import ./plan { has_no_plan }
 import ./planner
 import ./report
 import ./schedule
@@ -43,6 +44,8 @@ fn mistake_in(file: cli.File, mistake: input.Mistake) -> Failure {
 }
 
 fn read_office(options: Options) -> Office {
+  claim if fails { fails Failure { trouble: :bad_input, .. } }
+
   team_text = read_text(options.teams)
   roster_text = read_text(options.roster)
   floor_text = read_text(options.floor)
@@ -58,6 +61,20 @@ fn read_office(options: Options) -> Office {
 }
 
 fn run(options: Options) {
+  claim if fails Failure { trouble: :no_plan, .. } {
+    any read_office returned office { has_no_plan(office) }
+  }
+
+  // What's printed is the report of a checked plan, for the office that was read.
+  claim if succeeds {
+    any read_office returned office {
+      any planner.make returned outcome {
+        outcome.plan.office == office
+          and io.printed() == report.of_plan(outcome.plan, outcome.has_most_overlaps).bytes
+      }
+    }
+  }
+
   office = read_office(options)
   outcome = planner.make(office, options.seed) catch e {
     fail match e {
@@ -81,6 +98,10 @@ fn run(options: Options) {
 }
 
 fn main() -> u8 {
+  claim if result == 1 {
+    any read_office returned office { has_no_plan(office) }
+  }
+
   options = cli.read<Options>("desks") catch e { return cli.report(e) }
   run(options) catch failure {
     return io.report(failure.trouble.exit_code, "desks: {system.unquoted_line(failure.message)}")
