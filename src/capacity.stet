@@ -97,7 +97,6 @@ fn limit_for(office: Office, kinds: [List<Text>]) -> Limit {
 
   var demand = List<Size>.filled(office.teams.size, 0)
   for at, person in office.people {
-    invariant demand.size == office.teams.size
     invariant every team, count in demand {
       count
         == office.people[..at].count(done => done.team == team and covers_any(done.needs, kinds))

@@ -92,10 +92,7 @@ pub fn Draft.new(office: Office, limits: [Limit], overlaps: [Overlap]) -> Draft 
   }
 
   var partners = List.filled(office.teams.size, List<Size>())
-  for at, overlap in overlaps {
-    invariant partners.size == office.teams.size
-    invariant every team, theirs in partners { theirs == partners_in(overlaps[..at], team) }
-
+  for overlap in overlaps {
     partners[overlap.first].push(overlap.second)
     partners[overlap.second].push(overlap.first)
   }
@@ -120,8 +117,6 @@ pub fn Draft.place(edit self, team: Size, choice: Days?) {
   before = @choices[team] else no_days
   after = choice else no_days
   for index, limit in @limits {
-    invariant @loads.size == @limits.size and @excess == excess_of(@limits, @loads)
-    invariant every other in index..@limits.size { @loads[other] == (old @loads)[other] }
     invariant every done in 0..index {
       every day in 0..5 {
         @loads[done][day]

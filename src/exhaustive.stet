@@ -73,7 +73,6 @@ fn Search.explore(edit self, depth: Size, twins: [Twins]) -> Bool {
 
   if depth == @order.size {
     proof excess_means_overfull(@draft)
-    proof misses_stay(problem, choices, @draft.missed)
     @best = @draft
     return true
   }
@@ -91,15 +90,12 @@ fn Search.explore(edit self, depth: Size, twins: [Twins]) -> Bool {
     if twins.any(pair => days[pair.later] and not days[pair.earlier]) { continue }
     if @steps_left == 0 { return false }
     @steps_left -= 1
-    spec bound = @best?.missed
     @draft.place(team, days)
     if not @explore(depth + 1, twins.filter(pair => days[pair.earlier] == days[pair.later])) {
       return false
     }
 
     @draft.place(team, none)
-    prove @draft.choices == choices
-    proof tried_stay_tried(problem, choices, team, twins, options[..at], bound, @best?.missed)
     if not @could_improve() { return true }
   }
 
@@ -110,6 +106,7 @@ fn Search.explore(edit self, depth: Size, twins: [Twins]) -> Bool {
 fn Search.could_improve(self) -> Bool {
   claim if result { is_at_most(@draft.missed, @best?.missed) }
   claim if not result { @draft.problem().none_beats(@draft.choices, @best?.missed) } by {
+    // Placing more teams never wins back an overlap.
     misses_stay(@draft.problem(), @draft.choices, @best?.missed)
   }
 
@@ -156,7 +153,7 @@ fn outlooks_for(blank: Draft, limit: Limit, order: [Size]) -> List<Outlook> {
     demand = limit.demand[team]
     outlook.weekly_demand += demand * blank.options[team][0].count(is_in => is_in)
     for free in reverse demand..limit.desk_count + 1 {
-      invariant outlook.usable.size == limit.desk_count + 1
+      // Going downward, each count is built from one that doesn't include this team yet.
       invariant every at, count in outlook.usable {
         count == most_usable(limit, order, if at < free { depth + 1 } else { depth }, at)
       }

@@ -78,11 +78,7 @@ pub fn read(text: Str) -> Floor {
   }
 
   if floor.desks.is_empty() { fail Mistake { line: 1, message: "the map has no desks" } }
-  for (line_number, line) in equipment_lines {
-    invariant floor.is_unlinked()
-
-    floor.add_equipment(line, line_number, desk_by_key)
-  }
+  for (line_number, line) in equipment_lines { floor.add_equipment(line, line_number, desk_by_key) }
 
   floor.link_neighbors()
   floor

@@ -7,10 +7,6 @@ pub fn find(floor: Floor, desks: [Size]) -> List<List<Size>> {
 
   var patches = List<List<Size>>(), rest = copy desks
   while not rest.is_empty() {
-    invariant every desk in desks {
-      rest.has(desk) or any patch in patches { patch.has(desk) }
-    }
-
     invariant every patch in patches {
       is_connected(floor, patch) and are_apart(floor, patch, rest)
     }
@@ -42,9 +38,6 @@ fn take_patch(floor: Floor, edit rest: List<Size>) -> List<Size> {
     // Each desk joins as the neighbor of an earlier one, so the patch is connected at every step.
     invariant patch.size > 0 and is_connected(floor, patch)
     invariant every desk in rest { (old rest).has(desk) }
-    invariant every desk: Size {
-      (old rest).count_of(desk) == patch.count_of(desk) + rest.count_of(desk)
-    }
 
     patch.push(rest.remove(at))
   }

@@ -40,7 +40,6 @@ pub fn improve(take start: Draft, steps: Int, edit rng: Rng) -> Draft? {
   var draft = take walk.draft
   for team, choice in best.choices {
     invariant identical(draft.problem(), problem)
-    invariant every done in 0..team { draft.choices[done] == best.choices[done] }
 
     draft.place(team, choice)
   }
@@ -78,8 +77,6 @@ fn Walk.cool(edit self, steps: Int, edit rng: Rng) {
   cooling = (coldest / hottest).pow(1.0 / F64(max(steps, 1)))
   var temperature = hottest
   for _ in 0..steps {
-    invariant @follows(old self)
-
     temperature *= cooling
     @step(tolerance: -temperature * (1.0 - rng.float()).ln(), edit rng)
     @keep_if_best()

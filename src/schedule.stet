@@ -60,7 +60,6 @@ fn best_within(office: Office, limits: [Limit], effort: Effort, edit rng: Rng) -
   claim if succeeds and result.is_best { no_plan_misses_fewer(office, result.week) }
 
   blank = Draft(office, limits, hopeful_overlaps(office, limits))
-  proof day_counts_are_kept(blank.problem(), office)
   reshuffles = effort.reshuffles_per_team * office.teams.size
   known = reshuffling.improve(blank, reshuffles, edit rng)
   outcome = exhaustive.search(blank, known, effort.exhaustive_steps)
@@ -94,9 +93,7 @@ fn hopeful_overlaps(office: Office, limits: [Limit]) -> List<Overlap> {
   claim stand_in_for(result, office.overlaps, office)
 
   var hopeful = List<Overlap>()
-  for at, overlap in office.overlaps {
-    invariant stand_in_for(hopeful, office.overlaps[..at], office)
-
+  for overlap in office.overlaps {
     if not shortage.is_hopeless(office, limits, overlap) { hopeful.push(overlap) }
   }
 

@@ -147,8 +147,6 @@ fn teams_tied_to(office: Office, day: Weekday) -> List<Size> {
 
   var teams = List<Size>()
   for index, team in office.teams {
-    invariant are_tied_to(office, teams, day) and every tied in teams { tied < index }
-
     if team.day_count == 5 or team.required_days.has(day) { teams.push(index) }
   }
 

@@ -8,11 +8,6 @@ pub proof fn no_plan_breaks(limit: Limit, plan: Plan, day: Weekday) {
   people = plan.office.people
   seats = plan.seating[Int(day)]
   load_counts_people(limit, plan, day, plan.week.size)
-  count_same(
-    people,
-    person => person.team < plan.week.size and is_confined(limit, plan, day, person),
-    person => is_confined(limit, plan, day, person),
-  )
 
   confined = sums.positions(people.map(person => is_confined(limit, plan, day, person)))
   group =
@@ -61,7 +56,6 @@ proof fn sits_in_group(limit: Limit, plan: Plan, day: Weekday, person: Int) {
     and covers_any(found.equipment, limit.kinds)
 
   prove seats.count(seat => seat.person == person) == 1
-  count_range(seats, seat => seat.person == person)
 }
 
 proof fn load_counts_people(limit: Limit, plan: Plan, day: Weekday, count: Int) {

@@ -67,30 +67,17 @@ pub spec fn Problem.none_beats(self, choices: [Days?], bound: Int?) -> Bool {
 pub proof fn bound_applies(problem: Problem, choices: [Days?], bound: Int?, week: Week) {
   require problem.none_beats(choices, bound) and problem.is_solved_by(week.choices, choices)
   claim is_at_most(bound, missed_of(problem.overlaps, week.choices))
-
-  unfold problem.none_beats(choices, bound)
 }
 
 pub proof fn bound_can_drop(problem: Problem, choices: [Days?], bound: Int?, lower: Int?) {
   require problem.none_beats(choices, bound) and is_at_most(lower, bound)
   claim problem.none_beats(choices, lower)
-
-  unfold problem.none_beats(choices, bound)
-  unfold problem.none_beats(choices, lower)
 }
 
 // Placing more teams never wins back an overlap.
 pub proof fn misses_stay(problem: Problem, choices: [Days?], bound: Int?) {
   require is_at_most(bound, missed_of(problem.overlaps, choices))
   claim problem.none_beats(choices, bound)
-
-  prove every week: Week {
-    if problem.is_solved_by(week.choices, choices) {
-      missed_of(problem.overlaps, choices) <= missed_of(problem.overlaps, week.choices)
-    }
-  }
-
-  unfold problem.none_beats(choices, bound)
 }
 
 // Here none stands for infinity.

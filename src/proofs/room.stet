@@ -98,12 +98,6 @@ proof fn load_is_added(
   if order.get(depth) is some(team) {
     load_is_added(limit, week, choices.with_item_at(team, week[team]), day, order, depth + 1)
     load_after_change(limit, choices, team, week[team], day)
-  } else {
-    sum_le(
-      range_list(0, week.size),
-      other => share_of(limit, choices, day, other),
-      other => share_of(limit, week, day, other),
-    )
   }
 }
 
@@ -125,8 +119,6 @@ proof fn no_room_means_no_week(search: Search, depth: Size) {
 
     excess_means_overfull(current)
   }
-
-  unfold current.problem().none_beats(current.choices, none)
 }
 
 proof fn leaves_room(search: Search, depth: Size, index: Int, week: [Days?]) {

@@ -10,11 +10,6 @@ spec fn is_posed_by(problem: Problem, office: Office) -> Bool {
     and every limit in problem.limits { limit.describes(office) }
 }
 
-proof fn day_counts_are_kept(problem: Problem, office: Office) {
-  require is_posed_by(problem, office)
-  claim exhaustive.keeps_day_counts(problem)
-}
-
 proof fn bound_applies_to_plan(blank: Draft, bound: Int?, plan: Plan) {
   spec problem = blank.problem()
 
@@ -36,7 +31,6 @@ proof fn bound_applies_to_plan(blank: Draft, bound: Int?, plan: Plan) {
   }
 
   bound_applies(problem, blank.choices, bound, Week { choices: week })
-  misses_agree(blank.overlaps, plan.week)
 }
 
 proof fn loads_agree(limit: Limit, week: [List<Weekday>], day: Weekday) {

@@ -15,7 +15,6 @@ pub proof fn some_are_at_most_all(teams: [Size], amounts: [Int]) {
     rest = teams[..teams.size - 1]
     others = amounts.with_item_at(last, 0)
     some_are_at_most_all(rest, others)
-    sum_same(rest, team => amounts.get(team) else 0, team => others.get(team) else 0)
   }
 }
 

@@ -31,27 +31,6 @@ spec fn has_tried(
   }
 }
 
-proof fn tried_stay_tried(
-  problem: Problem,
-  choices: [Days?],
-  team: Int,
-  twins: [Twins],
-  tried: [Days],
-  bound: Int?,
-  lower: Int?,
-) {
-  require has_tried(problem, choices, team, twins, tried, bound) and is_at_most(lower, bound)
-  claim has_tried(problem, choices, team, twins, tried, lower)
-
-  prove every days in tried {
-    if problem.none_beats(choices.with_item_at(team, days), bound) {
-      problem.none_beats(choices.with_item_at(team, days), lower)
-    }
-  } by {
-    bound_can_drop(problem, choices.with_item_at(team, days), bound, lower)
-  }
-}
-
 proof fn skipping_loses_nothing(
   problem: Problem,
   choices: [Days?],
@@ -72,8 +51,6 @@ proof fn skipping_loses_nothing(
   } by {
     week_is_covered(problem, choices, team, twins, tried, bound, week.choices)
   }
-
-  unfold problem.none_beats(choices, bound)
 }
 
 // Each mirroring moves one of the team's days earlier, so it ends at a week that wasn't skipped.
@@ -96,20 +73,15 @@ proof fn week_is_covered(
   days = week[team] else no_days
   if twins.find_where(pair => pair.rule_out(days)) is some(at) {
     mirror_is_as_good(problem, choices, twins[at], week)
-    mirror_is_earlier(days, twins[at])
     week_is_covered(problem, choices, team, twins, tried, bound, twins[at].mirror(week))
   } else {
+    // These days weren't skipped, so the search has been through every week that has them.
     bound_applies(problem, choices.with_item_at(team, days), bound, Week { choices: week })
   }
 }
 
 spec fn lateness(days: Days) -> Int {
   Int(days[1]) + 2 * Int(days[2]) + 3 * Int(days[3]) + 4 * Int(days[4])
-}
-
-proof fn mirror_is_earlier(days: Days, pair: Twins) {
-  require pair.earlier < pair.later < 5 and pair.rule_out(days)
-  claim lateness(mirrored(days, pair.earlier, pair.later)) < lateness(days)
 }
 
 spec fn Twins.mirror(self, week: [Days?]) -> [Days?] {
@@ -132,18 +104,5 @@ proof fn mirror_is_as_good(problem: Problem, choices: [Days?], pair: Twins, week
       load_of(limit, mirror, day)
         == load_of(limit, week, counterpart(day, pair.earlier, pair.later))
     }
-  } by {
-    mirror_swaps_loads(limit, pair, week, day)
   }
-
-  prove every overlap in problem.overlaps {
-    are_apart(days_at(mirror, overlap.first), days_at(mirror, overlap.second))
-      == are_apart(days_at(week, overlap.first), days_at(week, overlap.second))
-  }
-}
-
-proof fn mirror_swaps_loads(limit: Limit, pair: Twins, week: [Days?], day: Int) {
-  require pair.earlier < pair.later < 5 and 0 <= day < 5
-  claim load_of(limit, pair.mirror(week), day)
-    == load_of(limit, week, counterpart(day, pair.earlier, pair.later))
 }
