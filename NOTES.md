@@ -16,6 +16,7 @@
 5. My team is in on every weekday that it requires, and for exactly as many days as it asked.
 6. If two teams need to meet and share no day, the report says so.
 7. I'm told that no plan exists only if none does.
+8. I'm told that no other week misses fewer overlaps only if none does.
 
 ## Other rules
 - Among weeks with equally many overlaps, the one with the most even attendance is preferred. A day

@@ -55,25 +55,43 @@ Each day's map shows the same grid with a team's tag on each desk, or `___` wher
 | 2 | A file or the command line has a mistake. |
 | 3 | The output couldn't be written. |
 | 4 | The search found no plan, but couldn't rule one out. |
+| 141 | Whatever was reading the output stopped, as `head` does. |
 
 ## How sure is it?
 
-**Checked on every run,** before anything is printed. It's proved that the check passes exactly the
-plans in which:
+The proofs start from the teams, the roster and the map's grid as they were read. They stop at the
+plan and its lists, before those are put into words. They don't rule out a crash, or a run that never
+ends.
+
+**Checked on every run,** before anything is printed. It's proved that the report is made from a plan
+for your office that has passed the check, and that the check passes exactly the plans in which:
 - everyone due in has exactly one desk, and no desk has two people
 - everyone's desk has all the equipment that they need
 - each team is in on its required weekdays, and for exactly its number of days
 
-**Proved:**
+**Proved,** for an office of any size:
+- The command exits with 1, for "no plan exists", only if no plan at all would pass that check.
+- A week is marked as the best only if no plan that would pass misses fewer overlaps. That the report
+  says "No other week misses fewer" only for such a week is only tested.
+- Two desks are neighbors exactly if they share a row or a column of the grid, with nothing but
+  aisles between them. So it goes both ways.
 - A day's list of split teams has every team whose desks fall into groups with no neighbors between
   them, and no team that sits in one connected patch.
+- A split team's patches have just that team's desks, each once. Each patch is connected, and no two
+  of them touch.
 - The list of missed overlaps has exactly the hoped-for pairs that share no day.
 - No two teams have the same tag.
 
+The claims are beside the code, and src/proofs/ has the longer arguments about the searches.
+
 **Only tested:**
-- Reading the files, including which desks are neighbors, and turning the plan and those lists into
-  text. test/audit.py checks the printed report against the files, for 200 people and 120 desks.
-- That "no plan exists" and "No other week misses fewer" are true. They're compared with trying every
-  week, for small offices.
+- Reading the files, and turning the plan and those lists into text. Scripts check the printed report
+  against the files, for five companies of 200 people and 120 desks (test/audit.py), and for small
+  offices that are drawn at random, with odd floors and several needs for one person (test/drawn.py).
+- The reasons that are given for a missed overlap or for having no plan.
+- That a plan is found at all, and that a chosen week then gets its desks. Small offices are compared
+  with trying every week. A large one with scarce equipment may exit with 4 though it has a plan, as
+  one in test/cut_short.py does.
+- Exit codes 2, 3, 4 and 141.
 - How good a plan is. Both searches stop after a fixed amount of work, so a large office may get a
   missed overlap or a split that some other plan avoids.
