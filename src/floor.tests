@@ -42,6 +42,12 @@ test "two rows aren't read as one, whatever ends the first" {
   expect neighbors_of("a b{ending}\nc d", "b") == "a d"
 }
 
+test "a wall that touches a desk's name doesn't vanish into it" {
+  word = each("A2.", ".A2", "A2|", "A2.A3", "A2|A3", "A2~A3", "A2,A3")
+  expect mistake_in("A1 {word} A4")
+    == "1: \"{word}\" isn't one desk's name (put spaces between cells, and write . for a wall)"
+}
+
 type Symbol = desk | aisle | gap
 
 test "neighbors are in line, with only aisles between them" (symbols: [[Symbol; 4]; 4]) {
