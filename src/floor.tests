@@ -1,3 +1,5 @@
+import random
+
 fn neighbors_of(map: Str, name: Str) -> Text {
   floor = read(map)
   desk = floor.desks.first_where(desk => desk.name == name) else panic("the desk is on the map")
@@ -79,4 +81,20 @@ test "neighbors are in line, with only aisles between them" (symbols: [[Symbol; 
       expect floor.desks[a].neighbors.has(b) == ((ax == bx or ay == by) and obstacles == 2)
     }
   }
+}
+
+const desk_names: List<Text> = ["A1", "É2", "north-3", "b_4", "L3.05", "कुर्सी"]
+
+test "a desk's name may have several parts, in any script" {
+  expect read(desk_names.join(" ")).desks.map(desk => desk.name) == desk_names
+}
+
+test "however a row is drawn, it's refused or has just its desks and its walls" (seed: u32) {
+  var rng = random.new(seed)
+  (left, right) = (desk_names[rng.below(3)], desk_names[3 + rng.below(3)])
+  symbols = [" ", " ", " ", "~", "~", ".", ".", "|", "│", "█", "/", "+", "=", ",", "--", "]["]
+  between = List.filled_by(rng.between(1, 3), _ => symbols[rng.below(symbols.size)]).join("")
+  floor = read("{left}{between}{right}") catch _ { return }
+  expect floor.desks.map(desk => desk.name) == [left, right]
+  expect floor.are_neighbors(0, 1) == between.char_list().all(c => c is ' ' | '~')
 }
