@@ -7,6 +7,7 @@
 - What if the required days can't all be seated? Nobody's days are cut: the command prints no plan,
   and says what is short.
 - Can someone belong to two teams? Not here: a name may be on the roster only once.
+- Is `3.14` on the map one desk, or desks 3 and 14 with a wall between them? It's taken as one desk.
 
 ## Rules that must always hold
 1. If my team is due in, I have exactly one desk that day.
@@ -33,4 +34,5 @@
   empty rows are ignored.
 - A line ends with LF or CR LF. Any other line break inside a line of the map is refused.
 - A blank line between two rows of the map separates them, as a row of `.` would.
-- A desk's name has a letter or a digit in it, so that a wall drawn as `|` is refused and not sat at.
+- A desk's name is letters and digits, whose parts may be joined by a `-`, a `_`, or a `.` that comes
+  before a digit. So a wall that's drawn as `|`, or that touches a name, is refused and not sat at.

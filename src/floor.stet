@@ -133,6 +133,11 @@ fn Floor.add_desk(edit self, word: Str, line: Int, edit desk_by_key: Map<Text, S
     fail Mistake { line, message: "\"{name}\" isn't a desk's name, a . or a ~" }
   }
 
+  if not is_one_name(input.key(name).char_list()) {
+    hint = "put spaces between cells, and write . for a wall"
+    fail Mistake { line, message: "\"{name}\" isn't one desk's name ({hint})" }
+  }
+
   if desk_by_key.has(input.key(name)) {
     fail Mistake { line, message: "desk {name} is on the map twice" }
   }
@@ -141,6 +146,20 @@ fn Floor.add_desk(edit self, word: Str, line: Int, edit desk_by_key: Map<Text, S
   desk_by_key[input.key(name)] = desk
   @desks.push(Desk { name })
   desk
+}
+
+// A symbol may only join the parts of a name, as in north-3 or L3.05. Any other is probably a wall
+// or an aisle that lacks its spaces, and would be lost if it were read as part of the name.
+fn is_one_name(chars: [Char]) -> Bool {
+  for at, c in chars {
+    if not unicode.is_punctuation_or_symbol(c) { continue }
+    next = chars.get(at + 1) else return false
+    if at == 0 or unicode.is_punctuation_or_symbol(next) { return false }
+    is_joiner = c is '-' | '_' or (c == '.' and unicode.is_digit(next))
+    if not is_joiner { return false }
+  }
+
+  true
 }
 
 fn Floor.add_equipment(edit self, text: Str, line: Int, desk_by_key: Map<Text, Size>) {
