@@ -1,3 +1,6 @@
+import random
+import ./samples { office_of }
+
 const team_header = "team,days,required,meets\n"
 const roster_header = "name,team,needs\n"
 const two_teams = [Team { name: "Design", day_count: 2 }, Team { name: "Sales", day_count: 3 }]
@@ -64,4 +67,16 @@ test "every team has someone in it" {
     line: 3,
     message: "nobody on the roster is in B",
   }
+}
+
+test "equipment that's written alike in both files is refused, or suits its person" (seed: u32) {
+  var rng = random.new(seed)
+  pieces = ["lamp", "Arm", "27", "é", " ", ";", ";", ",", ":", "#", "/", "&", "-"]
+  item = List.filled_by(rng.between(1, 4), _ => pieces[rng.below(pieces.size)]).join("")
+  office = office_of("A,1,,", "Ann,A,\"big {item}\"", "x . . . . .\nbig {item}: x") catch _ {
+    expect item.char_list().any(c => c is ';' | ':' | '#')
+    return
+  }
+
+  expect office.people[0].is_suited_by(office.floor.desks[0])
 }
