@@ -122,6 +122,23 @@ test "a mistake is reported with its file and line" with scenarios {
   expect_refusal(teams, roster, 2, message)
 }
 
+test "an invisible character doesn't make a second person or a new need" with scenarios {
+  (roster, exit_code, stderr) = each(
+    ("Ann,A,lamp\u{200b}", 0, ""),
+    (
+      "Ann,A,\n\u{feff}Ann,A,",
+      2,
+      "desks: roster.csv, line 3: \u{feff}Ann is also on line 2 "
+        + "(tell two people apart by an initial)\n",
+    ),
+  )
+
+  with_files("A,1,,", roster, "x y\nlamp: x", () => {
+    ran = run_command(arguments)
+    expect ran.stderr == stderr and ran.exit_code == exit_code
+  })
+}
+
 test "a bad map, a missing file and a bad command line all exit with 2" with scenarios {
   with_files("A,1,,", "a,A,", "x x", () => {
     expect run_command(arguments) == CommandResult {
