@@ -23,3 +23,12 @@ expect read_name("  Zoë Park ", "name", 1) == "Zoë Park"
 expect read_name(" ", "name", 4) fails Mistake { line: 4, message: "the name is missing" }
 expect read_name(each("a\nb", "a\tb", "a\u{1b}[2J", "a\u{202e}b"), "name", 1) fails Mistake { .. }
 expect key("Dual  Monitors") == key("dual monitors")
+
+test "what can't be seen makes no difference to a name, and isn't one by itself" {
+  for code in 0..=0x10ffff {
+    c = Char.of(u32(code)) else continue
+    if not unicode.is_default_ignorable(c) { continue }
+    expect key("{c}Zo{c}e{c}\u{308} {c} Park{c}") == key("Zoë Park")
+    expect read_name("{c}", "name", 1) fails Mistake { .. }
+  }
+}
