@@ -27,8 +27,9 @@
 - Each day is seated afresh, so a person's desk can differ from day to day.
 - A team comes in whole. With `days` of 0 it never does, and its overlaps are listed as missed.
 - An overlap that both teams ask for counts once.
-- Names of people, teams, desks, equipment and columns match whatever their case and spacing. They
-  can't have control characters, and those of teams and equipment can't have a `;`.
+- Names of people, teams, desks, equipment and columns match whatever their case, spacing and
+  invisible characters. They can't have control characters, and those of teams and equipment can't
+  have a `;`.
 - Every team needs someone on the roster, and everyone on the roster needs a listed team.
 - The files are UTF-8. A CSV file has to have all of its columns, in any order. Other columns and
   empty rows are ignored.

@@ -16,8 +16,12 @@ pub fn read_name(text: Str, what: Str, line: Int) -> Text {
   name
 }
 
-// Two names mean the same thing if their keys are equal, whatever their case and spacing.
-pub fn key(name: Str) -> Text { unicode.words(unicode.name_key(name)).join(" ") }
+// Two names mean the same thing if their keys are equal, whatever their case and spacing. Pasted
+// text can have characters that nobody sees, so those don't count either.
+pub fn key(name: Str) -> Text {
+  visible = unicode.split_where(name, c => unicode.is_default_ignorable(c)).join("")
+  unicode.words(unicode.name_key(visible)).join(" ")
+}
 
 expect read_name("  Zoë Park ", "name", 1) == "Zoë Park"
 expect read_name(" ", "name", 4) fails Mistake { line: 4, message: "the name is missing" }
