@@ -1,3 +1,4 @@
+import ./floor
 import ./samples { office_of, plain_office, small_office }
 
 fn split_count(plan: Plan) -> Int { Weekday.all.sum(day => plan.splits_on(day).size) }
@@ -24,4 +25,26 @@ test "equipment comes before sitting together" {
 test "a desk that suits two people goes to the one who has no other" (seed: u8) {
   office = office_of("A,1,Mon,\nB,1,Mon,", "Ann,A,lamp\nBo,B,lamp;arm", "x y\nlamp: x y\narm: x")
   expect make(office, seed).plan.seating[0].map(seat => seat.desk) == [1, 0]
+}
+
+// Teams that are all in on Monday, and rooms that are two desks deep, with walls between them.
+fn office_with_rooms(team_sizes: [Int], room_widths: [Int]) -> Office {
+  var office = plain_office(team_sizes, 1, 1), map = ""
+  for edit team in office.teams { team.required_days = [:monday] }
+  for row in ["a", "b"] {
+    for room, width in room_widths {
+      for x in 0..width { map.add("{row}{room}-{x} ") }
+      map.add(". ")
+    }
+
+    map.add("\n")
+  }
+
+  office.floor = floor.read(map)
+  office
+}
+
+test "a team that has the floor to itself gets the one room that holds it" {
+  office = office_with_rooms([12], [6] + List.filled(27, 2))
+  expect split_count(make(office, each(0..20)).plan) == 0
 }
