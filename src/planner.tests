@@ -48,3 +48,14 @@ test "a team that has the floor to itself gets the one room that holds it" {
   office = office_with_rooms([12], [6] + List.filled(27, 2))
   expect split_count(make(office, each(0..20)).plan) == 0
 }
+
+test "no team is split if each could have a room of its own" (seed: u32) {
+  set_time_limit(120s)
+  var rng = random.new(seed)
+  widths = List.filled_by(rng.between(2, 10), _ => rng.between(1, 6))
+  sizes = widths.filter(_ => rng.chance(0.8)).map(width => max(2 * width - rng.below(3), 1))
+  if sizes.is_empty() { return }
+  office = office_with_rooms(sizes, widths)
+  teams = List.filled_by(sizes.size, team => Size(team))
+  expect seat_day(office, Distances(office.floor), teams, edit rng).scatter.splits == 0
+}
