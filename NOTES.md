@@ -23,6 +23,7 @@
 - Among weeks with equally many overlaps, the one with the most even attendance is preferred. A day
   may still be left empty if that gains an overlap.
 - Days are chosen before desks, and aren't changed to avoid a split.
+- If nobody who is in needs equipment, and each team could have a room of its own, none is split.
 - Equipment comes before sitting together. An equipped desk may go to someone who doesn't need it.
 - Each day is seated afresh, so a person's desk can differ from day to day.
 - A team comes in whole. With `days` of 0 it never does, and its overlaps are listed as missed.

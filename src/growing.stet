@@ -2,6 +2,7 @@
 import graph
 import random { Rng }
 import ./distances { Distances }
+import ./floor { Floor }
 import ./office { Office, Person }
 import ./plan { Seat }
 
@@ -31,6 +32,10 @@ fn grow(
   var patch = List<Size>(), unserved = members.filter(person => not person.needs.is_empty())
   var candidates = List.filled_by(desks.size, desk => Size(desk)).filter(desk => is_free[desk])
   rng.shuffle(edit candidates)  // This breaks ties differently in each attempt.
+  if area_for(office.floor, members, candidates) is some(area) {
+    candidates.retain(desk => area.has(desk))
+  }
+
   for _ in members {
     at = candidates.find_min_by(desk => {
       is_apart = not desks[desk].neighbors.any(other => patch.has(other))
@@ -51,6 +56,26 @@ fn grow(
   }
 
   patch
+}
+
+// Of the connected areas of `free` desks that could hold the whole team, returns the one that
+// lacks equipment for the fewest, and then the smallest, which keeps large rooms for large teams.
+fn area_for(floor: Floor, members: [Person], free: [Size]) -> Set<Size>? {
+  var areas = List<Set<Size>>(), unvisited = Set.of(free)
+  for start in free {
+    if not unvisited.has(start) { continue }
+    area = graph.reachable(
+      [start],
+      desk => floor.desks[desk].neighbors.filter(next => unvisited.has(next)),
+    )
+    unvisited = unvisited.difference(area)
+    if area.size >= members.size { areas.push(area) }
+  }
+
+  areas.min_by(area => {
+    unserved = members.count(person => not area.any(desk => person.is_suited_by(floor.desks[desk])))
+    (unserved, area.size)
+  })
 }
 
 // Matches people with desks that suit them, as near to their teams' patches as can be.
