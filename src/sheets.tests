@@ -57,6 +57,8 @@ test "mistakes on the roster" {
   expect roster_mistake("{roster_header}Ann,Legal,") == "2: there's no team called Legal"
   expect roster_mistake("{roster_header}Ann,Design,\nANN,Sales,")
     == "3: ANN is also on line 2 (tell two people apart by an initial)"
+  expect roster_mistake("{roster_header}Ann,Design,{each("big :#", "screen: #2", "21:9", "C#")}")
+    == "2: the equipment's name can't have a ; or a : or a # in it"
   expect roster_mistake("{roster_header}Ann,Design,lamp,arm")
     == "2: this row has 4 cells, but the header has 3 (put ; between a list's items)"
 }
@@ -78,5 +80,5 @@ test "equipment that's written alike in both files is refused, or suits its pers
     return
   }
 
-  expect office.people[0].is_suited_by(office.floor.desks[0])
+  expect office.people[0].needs == office.floor.desks[0].equipment
 }
