@@ -166,14 +166,7 @@ fn Floor.add_equipment(edit self, text: Str, line: Int, desk_by_key: Map<Text, S
   claim if (old self).is_unlinked() { @is_unlinked() }
 
   (before, some(desk_names)) = text.cut(':') else panic("an equipment line has a colon")
-  item = input.key(input.read_name(before, "equipment's name", line))
-
-  // The roster would read it as a list, so nobody could ask for it.
-  if item.has(';') {
-    hint = "give each kind its own line"
-    fail Mistake { line, message: "the equipment's name can't have a ; in it ({hint})" }
-  }
-
+  item = input.read_equipment(before, line)
   for name in unicode.words(desk_names) {
     desk = desk_by_key.get(input.key(name))
       else fail Mistake { line, message: "desk {name} isn't on the map" }

@@ -34,7 +34,7 @@ test "a mistake is reported with its line" {
   expect mistake_in("a b\nlamp: c") == "2: desk c isn't on the map"
   expect mistake_in("a b\n: a") == "2: the equipment's name is missing"
   expect mistake_in("a b\nlamp; arm: a")
-    == "2: the equipment's name can't have a ; in it (give each kind its own line)"
+    == "2: the equipment's name can't have a ; or a : or a # in it"
   expect mistake_in("a b\nc")
     == "2: this row has 1 cell, but the first has 2 (write . where there's no desk)"
 }

@@ -16,6 +16,17 @@ pub fn read_name(text: Str, what: Str, line: Int) -> Text {
   name
 }
 
+// Returns the key for a piece of equipment, which both the roster and the map have to be able to
+// name. The roster would end the name at a `;`, and the map at a `:` or a `#`.
+pub fn read_equipment(text: Str, line: Int) -> Text {
+  name = read_name(text, "equipment's name", line)
+  if name.char_list().any(c => c is ';' | ':' | '#') {
+    fail Mistake { line, message: "the equipment's name can't have a ; or a : or a # in it" }
+  }
+
+  key(name)
+}
+
 // Two names mean the same thing if their keys are equal, whatever their case and spacing. Pasted
 // text can have characters that nobody sees, so those don't count either.
 pub fn key(name: Str) -> Text {

@@ -36,9 +36,7 @@ pub fn read_roster(text: Str, teams: [Team]) -> List<Person> {
     line_by_key[input.key(name)] = row.line
     team = row.find_team(row.cell("team"), team_by_key)
     var needs = List<Text>()
-    for item in row.items("needs") {
-      _ = needs.push_unique(input.key(input.read_name(item, "equipment's name", row.line)))
-    }
+    for item in row.items("needs") { _ = needs.push_unique(input.read_equipment(item, row.line)) }
 
     people.push(Person { name, team, needs: needs.sorted() })
   }
