@@ -10,7 +10,8 @@ const coldest = 0.08
 
 // Returns the best week that it finds within the limits: the one with the fewest missed overlaps,
 // and then the most even attendance. That's never worse than `start`, if `start` fits.
-pub fn improve(take start: Draft, steps: Int, edit rng: Rng) -> Draft? {
+// `max_penalty` is the most that it charges for each desk that a day is short of along the way.
+pub fn improve(take start: Draft, steps: Int, edit rng: Rng, max_penalty: F64 = 5.0) -> Draft? {
   spec problem = (old start).problem()
   claim if result is some(best) { best.solves(problem) }
   claim if (old start).solves(problem) {
@@ -26,7 +27,7 @@ pub fn improve(take start: Draft, steps: Int, edit rng: Rng) -> Draft? {
   }
 
   proof excess_means_overfull(start)
-  var walk = Walk { draft: start }
+  var walk = Walk { draft: start, max_penalty }
   walk.keep_if_best()
   spec at_first = walk.fewest_missed()
   for _ in 0..rounds {
@@ -55,7 +56,7 @@ fn any_days_for(draft: Draft, team: Size, edit rng: Rng) -> Days {
 type Best { rank: (Int, Int), choices: List<Days?> }
 
 // The walk may overfill a day on its way to a better week, at a cost of `penalty` for each desk.
-type Walk { draft: Draft, penalty: F64 = 0.3, best: Best? = none }
+type Walk { draft: Draft, max_penalty: F64, penalty: F64 = 0.3, best: Best? = none }
   claim every choice in @draft.choices { choice is not none }
   claim if @best is some(best) {
     @draft.problem().fits(best.choices) and best.rank.0 == missed_of(@draft.overlaps, best.choices)
@@ -83,7 +84,8 @@ fn Walk.cool(edit self, steps: Int, edit rng: Rng) {
 
     // A fixed penalty would be too low to ever fit a full floor, or too high to roam a roomy one.
     // This settles where the walk fits about a fifth of the time.
-    @penalty = (@penalty * if @draft.excess > 0 { 1.0001 } else { 0.9996 }).clamp(0.02, 5.0)
+    @penalty =
+      (@penalty * if @draft.excess > 0 { 1.0001 } else { 0.9996 }).clamp(0.02, @max_penalty)
   }
 }
 

@@ -71,12 +71,10 @@ fn best_within(office: Office, limits: [Limit], effort: Effort, edit rng: Rng) -
     bound_applies_to_plan(blank, outcome.best?.missed, plan)
   }
 
-  var best = outcome.best else {
-    if outcome.is_complete { fail Shortage.no_week_fits }
-    fail GaveUp {}
-  }
+  if outcome.is_complete and outcome.best is none { fail Shortage.no_week_fits }
+  var best = outcome.best else any_week_that_fits(office, blank, reshuffles, edit rng)
 
-  // The exhaustive search crowds everyone into the first days that fit, so even out what it finds.
+  // A week that was found another way may be lopsided, or miss overlaps for no reason.
   if known?.missed != best.missed {
     best =
       reshuffling.improve(best, reshuffles, edit rng) else panic("it starts from a week that fits")
@@ -85,6 +83,17 @@ fn best_within(office: Office, limits: [Limit], effort: Effort, edit rng: Rng) -
   week = best.week()
   proof misses_agree(blank.overlaps, week)
   Schedule { week, is_best: outcome.is_complete or best.missed == 0 }
+}
+
+// Where few weeks fit, the pull of the overlaps can keep a search away from all of them. Overlaps
+// are only hoped for, so this looks without them. Then there's nothing for a high penalty to
+// outweigh, and it would just keep the search from leaving a week that nearly fits.
+fn any_week_that_fits(office: Office, blank: Draft, steps: Int, edit rng: Rng) -> Draft {
+  found = reshuffling.improve(Draft(office, blank.limits, []), steps, edit rng, max_penalty: 1.0)
+    else fail GaveUp {}
+  var week = copy blank
+  for team, choice in found.choices { week.place(team, choice) }
+  week
 }
 
 // Leaving out the hopeless overlaps lets the search stop as soon as it has all the others.

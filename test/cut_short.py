@@ -29,8 +29,8 @@ def jigsaw(name, teams_a_day, kinds, meeting_chance):
     return write_office(name, teams, roster, floor)
 
 
-# Hardly any week but the known one gives every day just the right mix of ten kinds of equipment.
-result = run(jigsaw("gives-up", teams_a_day=8, kinds=10, meeting_chance=0))
+# Hardly any week but the known one gives every day just the right mix of 20 kinds of equipment.
+result = run(jigsaw("gives-up", teams_a_day=10, kinds=20, meeting_chance=0))
 assert (result.returncode, result.stdout, result.stderr) == (
     4,
     "",
