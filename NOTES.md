@@ -7,7 +7,11 @@
 - What if the required days can't all be seated? Nobody's days are cut: the command prints no plan,
   and says what is short.
 - Can someone belong to two teams? Not here: a name may be on the roster only once.
+- How long may a run take? There's no limit, and 200 people in 80 teams, with 1,000 overlaps and ten
+  kinds of scarce equipment, can take five minutes. A limit would sometimes mean no plan instead.
 - Is `3.14` on the map one desk, or desks 3 and 14 with a wall between them? It's taken as one desk.
+- Can a desk be called `A#1`? Not here: a `#` starts a comment even inside a word, so that's desk `A`,
+  and the rest of its row is ignored. It could be refused instead.
 
 ## Rules that must always hold
 1. If my team is due in, I have exactly one desk that day.

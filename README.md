@@ -8,8 +8,9 @@ any team that it had to split, a floor map for each day, and everyone's desks.
     tmp/desks example/teams.csv example/roster.csv example/floor.txt
 
 That example has 200 people and 120 desks, and takes about a second. A floor that makes splits hard
-to avoid, or scores of tiny teams, takes several. The same files always give the same plan, and
-`--seed 2` asks for another.
+to avoid, or scores of tiny teams, takes several. If most people need scarce equipment, of many
+kinds, it can take minutes. The same files always give the same plan, and `--seed 2` asks for
+another.
 
 ## The three files
 
@@ -93,5 +94,8 @@ The claims are beside the code, and src/proofs/ has the longer arguments about t
   with trying every week. A large one with scarce equipment may exit with 4 though it has a plan, as
   one in test/cut_short.py does.
 - Exit codes 2, 3, 4 and 141.
-- How good a plan is. Both searches stop after a fixed amount of work, so a large office may get a
+- How good a plan is. Each search stops after a fixed amount of work, so a large office may get a
   missed overlap or a split that some other plan avoids.
+
+Nothing limits the time of a whole run. The search for a week starts again whenever its week turns
+out to be short of some mix of equipment.
