@@ -71,6 +71,7 @@ for your office that has passed the check, and that the check passes exactly the
 - each team is in on its required weekdays, and for exactly its number of days
 
 **Proved,** for an office of any size:
+- When it's asked for a plan, the command exits with 0 only if it has printed the whole report.
 - The command exits with 1, for "no plan exists", only if no plan at all would pass that check.
 - A week is marked as the best only if no plan that would pass misses fewer overlaps. That the report
   says "No other week misses fewer" only for such a week is only tested.

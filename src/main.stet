@@ -102,6 +102,11 @@ fn main() -> u8 {
     any read_office returned office { has_no_plan(office) }
   }
 
+  // With a command line that asks for a plan, 0 means that the whole report was printed.
+  claim if result == 0 {
+    after cli.read(_, _, _, _, _) returned _ { run returned _ }
+  }
+
   options = cli.read<Options>("desks") catch e { return cli.report(e) }
   run(options) catch failure {
     return io.report(failure.trouble.exit_code, "desks: {system.unquoted_line(failure.message)}")
