@@ -52,6 +52,11 @@ test "a wall that touches a desk's name doesn't vanish into it" {
     == "1: \"{word}\" isn't one desk's name (put spaces between cells, and write . for a wall)"
 }
 
+test "a # inside a word doesn't hide the rest of its line" {
+  expect mistake_in(each("A#1 A#2 A#3\nB#1 B#2 B#3", "A1#A2", "A1# A2", "lamp: a#b\na b"))
+    == "1: a # starts a comment, and needs a space before it (write . for a wall)"
+}
+
 type Symbol = desk | aisle | gap
 
 test "neighbors are in line, with only aisles between them" (symbols: [[Symbol; 4]; 4]) {
