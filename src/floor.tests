@@ -105,3 +105,12 @@ test "however a row is drawn, it's refused or has just its desks and its walls" 
   expect floor.desks.map(desk => desk.name) == [left, right]
   expect floor.are_neighbors(0, 1) == between.char_list().all(c => c is ' ' | '~')
 }
+
+test "no character that touches a desk's name can hide the desks after it" {
+  rest = each("", "1")
+  for code in 0..=0xffff {
+    c = Char.of(u32(code)) else continue
+    floor = read("a b{c}{rest} y z") catch _ { continue }
+    expect floor.desks.map(desk => desk.name).last_items(2) == ["y", "z"]
+  }
+}
