@@ -10,8 +10,8 @@
 - How long may a run take? There's no limit, and 200 people in 80 teams, with 1,000 overlaps and ten
   kinds of scarce equipment, can take five minutes. A limit would sometimes mean no plan instead.
 - Is `3.14` on the map one desk, or desks 3 and 14 with a wall between them? It's taken as one desk.
-- Can a desk be called `A#1`? Not here: a `#` starts a comment even inside a word, so that's desk `A`,
-  and the rest of its row is ignored. It could be refused instead.
+- May a row of the map end with a comment? It may, so in `A1 # A2`, a wall that's drawn as `#` hides
+  desk A2. The alternative is to allow comments only on lines of their own.
 
 ## Rules that must always hold
 1. If my team is due in, I have exactly one desk that day.
@@ -42,3 +42,4 @@
 - A blank line between two rows of the map separates them, as a row of `.` would.
 - A desk's name is letters and digits, whose parts may be joined by a `-`, a `_`, or a `.` that comes
   before a digit. So a wall that's drawn as `|`, or that touches a name, is refused and not sat at.
+- On the map, a comment's `#` can't touch the word before it, so `A#1` is refused.

@@ -65,7 +65,7 @@ pub fn read(text: Str) -> Floor {
     invariant floor.is_unlinked()
 
     check_is_one_line(whole_line, index + 1)
-    (line, comment) = whole_line.cut('#')
+    (line, comment) = cut_comment(whole_line, index + 1)
     if line.has(':') {
       equipment_lines.push((index + 1, line))
     } else if not unicode.trim(line).is_empty() {
@@ -96,6 +96,17 @@ fn check_is_one_line(text: Str, line: Int) {
       .any(c => c is '\u{b}'..='\r' | '\u{85}' | '\u{2028}' | '\u{2029}') {
     fail Mistake { line, message: "a line has to end with LF or CR LF" }
   }
+}
+
+// A # that touches a word is probably a wall or part of a name, so the rest of the line matters.
+fn cut_comment(text: Str, line: Int) -> (Str, Str?) {
+  if unicode.words(text).first_where(word => word.has('#')) is some(word)
+      and not word.starts_with("#") {
+    hint = "write . for a wall"
+    fail Mistake { line, message: "a # starts a comment, and needs a space before it ({hint})" }
+  }
+
+  text.cut('#')
 }
 
 fn Floor.add_row_of_gaps(edit self) {
