@@ -57,6 +57,10 @@ test "a # inside a word doesn't hide the rest of its line" {
     == "1: a # starts a comment, and needs a space before it (write . for a wall)"
 }
 
+test "a heading or a wall between two rows doesn't vanish" {
+  expect neighbors_of("A1 A2\n{each("South wing:", "#####", "# #")}\nB1 B2", "A1") == "A2"
+}
+
 type Symbol = desk | aisle | gap
 
 test "neighbors are in line, with only aisles between them" (symbols: [[Symbol; 4]; 4]) {
