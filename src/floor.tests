@@ -118,3 +118,11 @@ test "no character that touches a desk's name can hide the desks after it" {
     expect floor.desks.map(desk => desk.name).last_items(2) == ["y", "z"]
   }
 }
+
+test "two rows touch only across comments in words, and equipment that lists desks" {
+  passable: List<Text> = ["# by the window", "# note:", "lamp: a", "lamp: a ###"]
+  others: List<Text> = ["", ".", "#", "## ##", " #---#", "Wing 2:", "Wing 2: # quiet"]
+  between = [each(passable + others), each(passable + others)]
+  floor = read("North:\n###\na\n{between.join("\n")}\nb\n###\nspare:")
+  expect floor.are_neighbors(0, 1) == between.all(line => passable.has(line))
+}
