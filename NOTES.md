@@ -39,7 +39,9 @@
 - The files are UTF-8. A CSV file has to have all of its columns, in any order. Other columns and
   empty rows are ignored.
 - A line ends with LF or CR LF. Any other line break inside a line of the map is refused.
-- A blank line between two rows of the map separates them, as a row of `.` would.
+- A blank line between two rows of the map separates them, as a row of `.` would. So does a comment
+  with no words, such as `#####`, and a line with nothing after its colon, such as `South wing:`.
+  Other comments and lists of equipment don't.
 - A desk's name is letters and digits, whose parts may be joined by a `-`, a `_`, or a `.` that comes
   before a digit. So a wall that's drawn as `|`, or that touches a name, is refused and not sat at.
 - On the map, a comment's `#` can't touch the word before it, so `A#1` is refused.

@@ -60,20 +60,20 @@ pub fn read(text: Str) -> Floor {
   }
 
   var floor = Floor { desks: [], rows: [] }, desk_by_key = Map<Text, Size>()
-  var equipment_lines = List<(Int, Str)>(), follows_blank_line = false
+  var equipment_lines = List<(Int, Str)>(), follows_divider = false
   for index, whole_line in text.lines() {
     invariant floor.is_unlinked()
 
     check_is_one_line(whole_line, index + 1)
     (line, comment) = cut_comment(whole_line, index + 1)
-    if line.has(':') {
+    if is_divider(line, comment else "") {
+      follows_divider = true
+    } else if line.has(':') {
       equipment_lines.push((index + 1, line))
     } else if not unicode.trim(line).is_empty() {
-      if follows_blank_line { floor.add_row_of_gaps() }
+      if follows_divider { floor.add_row_of_gaps() }
       floor.add_row(line, index + 1, edit desk_by_key)
-      follows_blank_line = false
-    } else if comment is none {
-      follows_blank_line = true
+      follows_divider = false
     }
   }
 
@@ -109,6 +109,17 @@ fn cut_comment(text: Str, line: Int) -> (Str, Str?) {
   text.cut('#')
 }
 
+// A blank line, a wall such as ##### or a heading such as "South wing:" separates two rows.
+fn is_divider(text: Str, comment: Str) -> Bool {
+  drawn = unicode.trim(text)
+  if drawn.is_empty() { return not has_letter_or_digit(comment) }
+  drawn.cut(':') is (_, some(""))
+}
+
+fn has_letter_or_digit(text: Str) -> Bool {
+  text.char_list().any(c => unicode.is_letter(c) or unicode.is_digit(c))
+}
+
 fn Floor.add_row_of_gaps(edit self) {
   if @rows.first() is some(first) { @rows.push(List.filled(first.size, Cell.gap)) }
 }
@@ -140,7 +151,7 @@ fn Floor.add_desk(edit self, word: Str, line: Int, edit desk_by_key: Map<Text, S
   name = input.read_name(word, "desk's name", line)
 
   // Otherwise a wall that's drawn as | or --- would be given to someone to sit at.
-  if not name.char_list().any(c => unicode.is_letter(c) or unicode.is_digit(c)) {
+  if not has_letter_or_digit(name) {
     fail Mistake { line, message: "\"{name}\" isn't a desk's name, a . or a ~" }
   }
 

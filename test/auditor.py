@@ -53,19 +53,19 @@ class Office:
         self.read_floor(floor)
 
     def read_floor(self, lines):
-        self.grid, equipped, follows_blank = [], [], False
+        self.grid, equipped, follows_divider = [], [], False
         for whole_line in lines:
             line = whole_line.split("#")[0]
-            if ":" in line:
+            if re.fullmatch(r"\s*(#[\W_]*)?", whole_line) or line.rstrip().endswith(":"):
+                follows_divider = True
+            elif ":" in line:
                 item, desks = line.split(":")
                 equipped += [(key(item), key(desk)) for desk in desks.split()]
             elif line.strip():
-                if follows_blank and self.grid:
+                if follows_divider and self.grid:
                     self.grid.append(["."] * len(self.grid[0]))
                 self.grid.append(line.split())
-                follows_blank = False
-            elif not whole_line.strip():
-                follows_blank = True
+                follows_divider = False
 
         desks = [cell for row in self.grid for cell in row if cell not in (".", "~")]
         self.equipment = {desk: {item for item, at in equipped if at == key(desk)} for desk in desks}
