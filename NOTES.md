@@ -4,6 +4,8 @@
 - Are "required days" a number of days, or particular weekdays? A team can give either or both.
 - How much overlap do teams that "need to meet" want? One shared day a week is taken to be enough.
 - Which matters more, an overlap or a team sitting together? Overlaps come first.
+- Should days be changed to avoid a split, if that costs no overlap? They aren't, so two large teams
+  may get the same day on a floor with one large room. Trying other weeks would take longer.
 - What if the required days can't all be seated? Nobody's days are cut: the command prints no plan,
   and says what is short.
 - Can someone belong to two teams? Not here: a name may be on the roster only once.
@@ -12,6 +14,8 @@
 - Is `3.14` on the map one desk, or desks 3 and 14 with a wall between them? It's taken as one desk.
 - May a row of the map end with a comment? It may, so in `A1 # A2`, a wall that's drawn as `#` hides
   desk A2. The alternative is to allow comments only on lines of their own.
+- Should a desk's name have to have a digit? It needn't, so a label such as `Kitchen` in a row of the
+  map is a desk, and someone may be seated there.
 
 ## Rules that must always hold
 1. If my team is due in, I have exactly one desk that day.
