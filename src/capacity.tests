@@ -4,7 +4,7 @@ import ./samples { can_seat, office_of, planted_plan, small_office }
 import ./schedule
 
 test "two needs can compete for one desk, though each has enough by itself" {
-  office = office_of("A,1,,\nB,1,,", "Ann,A,lamp\nBo,B,arm\nCy,B,", "x y z\nlamp: x\narm: x")
+  office = office_of("A,1,,\nB,1,,", "Ann,A,lamp\nBo,B,arm\nCy,B,", "x1 y1 z1\nlamp: x1\narm: x1")
   expect basic_limits(office) == [Limit { kinds: [[]], desk_count: 3, demand: [1, 2] }]
   expect broken_limit(office, [each(0, 1)]) is none
   expect broken_limit(office, [0, 1])

@@ -9,7 +9,7 @@ fn search_in(office: Office, max_steps: Int = 10_000) -> Outcome {
 
 test "it finds the week with the fewest missed overlaps" {
   // Only two teams fit on a day. A can meet both of the others, who then can't meet each other.
-  outcome = search_in(office_of("A,2,Fri,B;C\nB,1,,C\nC,1,Tue,", "a,A,\nb,B,\nc,C,", "x y"))
+  outcome = search_in(office_of("A,2,Fri,B;C\nB,1,,C\nC,1,Tue,", "a,A,\nb,B,\nc,C,", "x1 y1"))
   best = outcome.best else panic("a week fits")
   expect outcome.is_complete and best.missed == 1
   expect best.week() == [[:tuesday, :friday], [:friday], [:tuesday]]

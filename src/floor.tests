@@ -12,14 +12,14 @@ fn mistake_in(map: Str) -> Text {
 }
 
 test "desks that share a side are neighbors, and those that share a corner aren't" {
-  expect neighbors_of("a b c\nd e f\ng h i", "e") == "b d f h"
-  expect neighbors_of("a .\n. b", "a") == ""
+  expect neighbors_of("a1 b1 c1\nd1 e1 f1\ng1 h1 i1", "e1") == "b1 d1 f1 h1"
+  expect neighbors_of("a1 .\n. b1", "a1") == ""
 }
 
 test "neighbors reach straight across aisles, but not across gaps or blank lines" {
-  expect neighbors_of("a ~ ~ b . c", "b") == "a"
-  expect neighbors_of("a ~\n~ b\nc .", "a") == "c"
-  expect neighbors_of("\na\n\n\nb\n# a comment\nc\n\n", "b") == "c"
+  expect neighbors_of("a1 ~ ~ b1 . c1", "b1") == "a1"
+  expect neighbors_of("a1 ~\n~ b1\nc1 .", "a1") == "c1"
+  expect neighbors_of("\na1\n\n\nb1\n# a comment\nc1\n\n", "b1") == "c1"
 }
 
 test "equipment may be listed anywhere, in any case" {
@@ -29,21 +29,21 @@ test "equipment may be listed anywhere, in any case" {
 
 test "a mistake is reported with its line" {
   expect mistake_in(each("", ". ~")) == "1: the map has no desks"
-  expect mistake_in("a b\nA c") == "2: desk A is on the map twice"
-  expect mistake_in("a | b") == "1: \"|\" isn't a desk's name, a . or a ~"
-  expect mistake_in("a b\nlamp: c") == "2: desk c isn't on the map"
-  expect mistake_in("a b\n: a") == "2: the equipment's name is missing"
-  expect mistake_in("a b\nlamp; arm: a")
+  expect mistake_in("a1 b1\nA1 c1") == "2: desk A1 is on the map twice"
+  expect mistake_in("a1 | b1") == "1: \"|\" isn't a desk's name, a . or a ~"
+  expect mistake_in("a1 b1\nlamp: c1") == "2: desk c1 isn't on the map"
+  expect mistake_in("a1 b1\n: a1") == "2: the equipment's name is missing"
+  expect mistake_in("a1 b1\nlamp; arm: a1")
     == "2: the equipment's name can't have a ; or a : or a # in it"
-  expect mistake_in("a b\nc")
+  expect mistake_in("a1 b1\nc1")
     == "2: this row has 1 cell, but the first has 2 (write . where there's no desk)"
 }
 
 test "two rows aren't read as one, whatever ends the first" {
   ending = each("\r", "\u{b}", "\u{c}", "\u{85}", "\u{2028}", "\u{2029}")
-  expect mistake_in("a b{each("", " # north")}{ending}c d")
+  expect mistake_in("a1 b1{each("", " # north")}{ending}c1 d1")
     == "1: a line has to end with LF or CR LF"
-  expect neighbors_of("a b{ending}\nc d", "b") == "a d"
+  expect neighbors_of("a1 b1{ending}\nc1 d1", "b1") == "a1 d1"
 }
 
 test "a wall that touches a desk's name doesn't vanish into it" {
@@ -53,7 +53,7 @@ test "a wall that touches a desk's name doesn't vanish into it" {
 }
 
 test "a # inside a word doesn't hide the rest of its line" {
-  expect mistake_in(each("A#1 A#2 A#3\nB#1 B#2 B#3", "A1#A2", "A1# A2", "lamp: a#b\na b"))
+  expect mistake_in(each("A#1 A#2 A#3\nB#1 B#2 B#3", "A1#A2", "A1# A2", "lamp: a1#b1\na1 b1"))
     == "1: a # starts a comment, and needs a space before it (write . for a wall)"
 }
 
@@ -94,7 +94,7 @@ test "neighbors are in line, with only aisles between them" (symbols: [[Symbol; 
   }
 }
 
-const desk_names: List<Text> = ["A1", "É2", "north-3", "b_4", "L3.05", "कुर्सी"]
+const desk_names: List<Text> = ["A1", "É2", "north-3", "b_4", "L3.05", "कुर्सी७"]
 
 test "a desk's name may have several parts, in any script" {
   expect read(desk_names.join(" ")).desks.map(desk => desk.name) == desk_names
@@ -114,15 +114,15 @@ test "no character that touches a desk's name can hide the desks after it" {
   rest = each("", "1")
   for code in 0..=0xffff {
     c = Char.of(u32(code)) else continue
-    floor = read("a b{c}{rest} y z") catch _ { continue }
-    expect floor.desks.map(desk => desk.name).last_items(2) == ["y", "z"]
+    floor = read("a1 b1{c}{rest} y1 z1") catch _ { continue }
+    expect floor.desks.map(desk => desk.name).last_items(2) == ["y1", "z1"]
   }
 }
 
 test "two rows touch only across comments in words, and equipment that lists desks" {
-  passable: List<Text> = ["# by the window", "# note:", "lamp: a", "lamp: a ###"]
+  passable: List<Text> = ["# by the window", "# note:", "lamp: a1", "lamp: a1 ###"]
   others: List<Text> = ["", ".", "#", "## ##", " #---#", "Wing 2:", "Wing 2: # quiet"]
   between = [each(passable + others), each(passable + others)]
-  floor = read("North:\n###\na\n{between.join("\n")}\nb\n###\nspare:")
+  floor = read("North:\n###\na1\n{between.join("\n")}\nb1\n###\nspare:")
   expect floor.are_neighbors(0, 1) == between.all(line => passable.has(line))
 }

@@ -16,7 +16,7 @@ fn with_files(teams: Str, roster: Str, map: Str, scene: fn()) {
 }
 
 fn expect_refusal(teams: Str, roster: Str, exit_code: u8, message: Str) {
-  with_files(teams, roster, "x y z\nlamp: x\narm: x", () => {
+  with_files(teams, roster, "x1 y1 z1\nlamp: x1\narm: x1", () => {
     expect run_command(arguments) == CommandResult { exit_code, stderr: "desks: {message}\n" }
   })
 }
@@ -81,7 +81,7 @@ test "an overlap that's missed says why" with scenarios {
     ),
   )
 
-  with_files(teams, roster, "x y z\nlamp: x\narm: x", () => {
+  with_files(teams, roster, "x1 y1 z1\nlamp: x1\narm: x1", () => {
     expect run_command(arguments).stdout.contains("{line}\nNo other week misses fewer.\n")
   })
 }
@@ -133,17 +133,17 @@ test "an invisible character doesn't make a second person or a new need" with sc
     ),
   )
 
-  with_files("A,1,,", roster, "x y\nlamp: x", () => {
+  with_files("A,1,,", roster, "x1 y1\nlamp: x1", () => {
     ran = run_command(arguments)
     expect ran.stderr == stderr and ran.exit_code == exit_code
   })
 }
 
 test "a bad map, a missing file and a bad command line all exit with 2" with scenarios {
-  with_files("A,1,,", "a,A,", "x x", () => {
+  with_files("A,1,,", "a,A,", "x1 x1", () => {
     expect run_command(arguments) == CommandResult {
       exit_code: 2,
-      stderr: "desks: floor.txt, line 1: desk x is on the map twice\n",
+      stderr: "desks: floor.txt, line 1: desk x1 is on the map twice\n",
     }
 
     expect run_command("teams.csv roster.csv gone")
@@ -154,7 +154,7 @@ test "a bad map, a missing file and a bad command line all exit with 2" with sce
 }
 
 test "a reader that goes away ends the tool with 141" with scenarios {
-  with_files("A,1,,", "a,A,", "x", () => {
+  with_files("A,1,,", "a,A,", "x1", () => {
     process = start_command(arguments)
     process.close_output()
     expect process.wait_for_exit(1m) == 141

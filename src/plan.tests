@@ -2,7 +2,7 @@ import ./samples { office_of }
 
 // Ann needs the lamp, which is on desk 1. Cy's team stays at home.
 fn is_accepted(days: [Weekday], day: Weekday, seats: [(Size, Size)]) -> Bool {
-  office = office_of("A,1,Mon,\nB,0,,", "Ann,A,lamp\nBo,A,\nCy,B,", "x y z\nlamp: y")
+  office = office_of("A,1,Mon,\nB,0,,", "Ann,A,lamp\nBo,A,\nCy,B,", "x1 y1 z1\nlamp: y1")
   var seating = List.filled(5, List<Seat>())
   seating[Int(day)] = seats.map(((person, desk)) => Seat { person, desk })
   Plan.of(office, [copy days, []], seating) is not none
@@ -24,7 +24,7 @@ test "a proposal that breaks a rule is refused" {
 }
 
 test "a plan knows its missed overlaps and its splits" {
-  office = office_of("A,1,,B;C\nB,1,,\nC,1,,", "Ann,A,\nBo,B,\nCy,A,\nDi,C,", "x y z")
+  office = office_of("A,1,,B;C\nB,1,,\nC,1,,", "Ann,A,\nBo,B,\nCy,A,\nDi,C,", "x1 y1 z1")
   monday = [Seat { person: 0, desk: 0 }, Seat { person: 1, desk: 1 }, Seat { person: 2, desk: 2 }]
   seating: List<List<Seat>> = [monday, [Seat { person: 3, desk: 0 }], [], [], []]
   plan = Plan.of(office, [[:monday], [:monday], [:tuesday]], seating) else panic("it's valid")

@@ -17,13 +17,14 @@ test "teams fill a row from its ends, so that none is split" (seed: u8) {
 }
 
 test "equipment comes before sitting together" {
-  plan = make(office_of("A,1,Mon,", "Ann,A,lamp\nBo,A,arm", "x y z\nlamp: x\narm: z"), 0).plan
+  plan = make(office_of("A,1,Mon,", "Ann,A,lamp\nBo,A,arm", "x1 y1 z1\nlamp: x1\narm: z1"), 0).plan
   expect plan.seating[0].map(seat => (seat.person, seat.desk)) == [(0, 0), (1, 2)]
   expect split_count(plan) == 1
 }
 
 test "a desk that suits two people goes to the one who has no other" (seed: u8) {
-  office = office_of("A,1,Mon,\nB,1,Mon,", "Ann,A,lamp\nBo,B,lamp;arm", "x y\nlamp: x y\narm: x")
+  office =
+    office_of("A,1,Mon,\nB,1,Mon,", "Ann,A,lamp\nBo,B,lamp;arm", "x1 y1\nlamp: x1 y1\narm: x1")
   expect make(office, seed).plan.seating[0].map(seat => seat.desk) == [1, 0]
 }
 

@@ -51,7 +51,7 @@ test "two teams trade their equipped desks, though that splits both for a while"
 
 test "a team stretches out to join two distant pieces of equipment" (seed: u8) {
   roster = "a,A,lamp\nb,A,arm\nc,A,\nd,A,\ne,A,\nf,B,\ng,B,\nh,B,\ni,B,\nj,B,"
-  office = office_of("A,1,,\nB,1,,", roster, "a b c d e\nf g h i j\nlamp: a\narm: e")
+  office = office_of("A,1,,\nB,1,,", roster, "a1 b1 c1 d1 e1\nf1 g1 h1 i1 j1\nlamp: a1\narm: e1")
   seats = [0, 4, 1, 5, 6, 2, 3, 7, 8, 9].map(desk => Size(desk))
   start = List.filled_by(10, person => Seat { person, desk: seats[person] })
   var rng = random.new(seed)

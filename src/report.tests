@@ -3,7 +3,7 @@ import ./samples { office_of }
 
 // A is in on Monday, and hopes to meet B.
 fn plan_with_b_on(day: Weekday) -> Plan {
-  office = office_of("A,1,,B\nB,1,,", "a,A,\nb,B,", "x y")
+  office = office_of("A,1,,B\nB,1,,", "a,A,\nb,B,", "x1 y1")
   var seating = List.filled(5, List<Seat>())
   seating[0].push(Seat { person: 0, desk: 0 })
   seating[Int(day)].push(Seat { person: 1, desk: 1 })

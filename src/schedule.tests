@@ -67,7 +67,7 @@ test "wherever the search is cut short, it promises only what's true" (seed: u32
 
 test "a week isn't called the best until the search has tried the others" {
   // Only two teams fit on a day, so the three can't all meet. It takes a search to see that.
-  office = office_of("A,1,,B;C\nB,1,,C\nC,1,,", "a,A,\nb,B,\nc,C,", "x y")
+  office = office_of("A,1,,B;C\nB,1,,C\nC,1,,", "a,A,\nb,B,\nc,C,", "x1 y1")
   var rng = random.new(1)
   effort = Effort { reshuffles_per_team: 200 }
   cut_short = choose(office, edit rng, Effort { ..effort, exhaustive_steps: each(0, 1, 2) })
@@ -113,7 +113,7 @@ test "a week is found however many overlaps are hoped for" {
 }
 
 test "teams that want the same desk for different reasons are kept apart" {
-  office = office_of("A,3,,B\nB,2,,", "Ann,A,lamp\nBo,B,arm", "x y\nlamp: x\narm: x")
+  office = office_of("A,3,,B\nB,2,,", "Ann,A,lamp\nBo,B,arm", "x1 y1\nlamp: x1\narm: x1")
   var rng = random.new(1)
   week = choose(office, edit rng).week
   expect week[0].all(day => not week[1].has(day))

@@ -75,7 +75,7 @@ test "equipment that's written alike in both files is refused, or suits its pers
   var rng = random.new(seed)
   pieces = ["lamp", "Arm", "27", "é", " ", ";", ";", ",", ":", "#", "/", "&", "-"]
   item = List.filled_by(rng.between(1, 4), _ => pieces[rng.below(pieces.size)]).join("")
-  office = office_of("A,1,,", "Ann,A,\"big {item}\"", "x . . . . .\nbig {item}: x") catch _ {
+  office = office_of("A,1,,", "Ann,A,\"big {item}\"", "x1 . . . . .\nbig {item}: x1") catch _ {
     expect item.char_list().any(c => c is ';' | ':' | '#')
     return
   }

@@ -2,7 +2,7 @@ import ./capacity
 import ./samples { office_of }
 
 fn shortage_in(teams: Str, roster: Str) -> Shortage? {
-  office = office_of(teams, roster, "x y\nlamp: x")
+  office = office_of(teams, roster, "x1 y1\nlamp: x1")
   find(office, capacity.basic_limits(office))
 }
 
@@ -19,7 +19,7 @@ test "a team that never comes in is short of nothing" {
 }
 
 fn obstacle_for(teams: Str) -> Obstacle? {
-  office = office_of(teams, "a,A,\nb,B,\nc,C,", "x y")
+  office = office_of(teams, "a,A,\nb,B,\nc,C,", "x1 y1")
   obstacle(office, Overlap { first: 0, second: 1 }, together => together.size <= 2)
 }
 
