@@ -122,6 +122,18 @@ test "a mistake is reported with its file and line" with scenarios {
   expect_refusal(teams, roster, 2, message)
 }
 
+fn expect_bad_map(map: Str, message: Str) {
+  with_files("Design,,Mon,", "Ann,Design,\nBo,Design,", map, () => {
+    expect run_command(arguments)
+      == CommandResult { exit_code: 2, stderr: "desks: floor.txt, {message}\n" }
+  })
+}
+
+test "nobody is seated in the kitchen" with scenarios {
+  hint = "write . for a space that isn't a desk"
+  expect_bad_map("A1 Kitchen A2", "line 1: \"Kitchen\" needs a digit to be a desk's name ({hint})")
+}
+
 test "an invisible character doesn't make a second person or a new need" with scenarios {
   (roster, exit_code, stderr) = each(
     ("Ann,A,lamp\u{200b}", 0, ""),
