@@ -20,6 +20,8 @@ pub type Floor { pub readonly desks: List<Desk>, pub readonly rows: List<List<Ce
   claim every a, desk in @desks {
     every b in desk.neighbors { b < @desks.size and @desks[b].neighbors.has(a) }
   }
+  // A word with no digit, such as Kitchen, is never a desk, so no plan can seat anyone there.
+  claim every desk in @desks { has_digit(desk.name) }
 
 pub fn Floor.are_neighbors(self, a: Size, b: Size) -> Bool {
   claim result == (@desks.get(b) is some(desk) and desk.neighbors.has(a))  // It goes both ways.
@@ -115,6 +117,8 @@ fn is_divider(text: Str, comment: Str) -> Bool {
   if drawn.is_empty() { return not has_letter_or_digit(comment) }
   drawn.cut(':') is (_, some(""))
 }
+
+fn has_digit(text: Str) -> Bool { text.char_list().any(c => unicode.is_digit(c)) }
 
 fn has_letter_or_digit(text: Str) -> Bool {
   text.char_list().any(c => unicode.is_letter(c) or unicode.is_digit(c))
