@@ -11,11 +11,8 @@
 - Can someone belong to two teams? Not here: a name may be on the roster only once.
 - How long may a run take? There's no limit, and 200 people in 80 teams, with 1,000 overlaps and ten
   kinds of scarce equipment, can take five minutes. A limit would sometimes mean no plan instead.
-- Is `3.14` on the map one desk, or desks 3 and 14 with a wall between them? It's taken as one desk.
 - May a row of the map end with a comment? It may, so in `A1 # A2`, a wall that's drawn as `#` hides
   desk A2. The alternative is to allow comments only on lines of their own.
-- Should a desk's name have to have a digit? It needn't, so a label such as `Kitchen` in a row of the
-  map is a desk, and someone may be seated there.
 
 ## Rules that must always hold
 1. If my team is due in, I have exactly one desk that day.
@@ -48,4 +45,5 @@
   Other comments and lists of equipment don't.
 - A desk's name is letters and digits, whose parts may be joined by a `-`, a `_`, or a `.` that comes
   before a digit. So a wall that's drawn as `|`, or that touches a name, is refused and not sat at.
+  The digit that a name needs may be of any script.
 - On the map, a comment's `#` can't touch the word before it, so `A#1` is refused.

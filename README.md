@@ -43,6 +43,9 @@ that have a piece of equipment, and `#` starts a comment.
     standing desk: A1 A3
     drawing tablet: A1
 
+A desk's name needs at least one digit, as in `7`, `north-3` or `3.14`. So `Kitchen` in a row is
+refused, but a label such as `Room2` is taken for a desk. Write `.` for a space that isn't one.
+
 Each day's map shows the same grid with a team's tag on each desk, or `___` where it's free:
 
     THURSDAY: 3 of 5 desks in use
@@ -75,6 +78,7 @@ for your office that has passed the check, and that the check passes exactly the
 - The command exits with 1, for "no plan exists", only if no plan at all would pass that check.
 - A week is marked as the best only if no plan that would pass misses fewer overlaps. That the report
   says "No other week misses fewer" only for such a week is only tested.
+- Every desk's name has a digit, so nobody is seated at a word that has none.
 - Two desks are neighbors exactly if they share a row or a column of the grid, with nothing but
   aisles between them. So it goes both ways.
 - A day's list of split teams has every team whose desks fall into groups with no neighbors between

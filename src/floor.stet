@@ -154,9 +154,10 @@ fn Floor.add_desk(edit self, word: Str, line: Int, edit desk_by_key: Map<Text, S
 
   name = input.read_name(word, "desk's name", line)
 
-  // Otherwise a wall that's drawn as | or --- would be given to someone to sit at.
-  if not has_letter_or_digit(name) {
-    fail Mistake { line, message: "\"{name}\" isn't a desk's name, a . or a ~" }
+  // Otherwise a label, or a wall that's drawn as | or ---, would be given to someone to sit at.
+  if not has_digit(name) {
+    hint = "write . for a space that isn't a desk"
+    fail Mistake { line, message: "\"{name}\" needs a digit to be a desk's name ({hint})" }
   }
 
   if not is_one_name(input.key(name).char_list()) {

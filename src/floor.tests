@@ -30,7 +30,8 @@ test "equipment may be listed anywhere, in any case" {
 test "a mistake is reported with its line" {
   expect mistake_in(each("", ". ~")) == "1: the map has no desks"
   expect mistake_in("a1 b1\nA1 c1") == "2: desk A1 is on the map twice"
-  expect mistake_in("a1 | b1") == "1: \"|\" isn't a desk's name, a . or a ~"
+  expect mistake_in("a1 | b1")
+    == "1: \"|\" needs a digit to be a desk's name (write . for a space that isn't a desk)"
   expect mistake_in("a1 b1\nlamp: c1") == "2: desk c1 isn't on the map"
   expect mistake_in("a1 b1\n: a1") == "2: the equipment's name is missing"
   expect mistake_in("a1 b1\nlamp; arm: a1")
@@ -98,6 +99,11 @@ const desk_names: List<Text> = ["A1", "É2", "north-3", "b_4", "L3.05", "कु�
 
 test "a desk's name may have several parts, in any script" {
   expect read(desk_names.join(" ")).desks.map(desk => desk.name) == desk_names
+}
+
+test "one digit, anywhere in a name, is enough for a desk" {
+  name = each("7", "north-3", "3.14", "2nd", "Room2")
+  expect read(name).desks.map(desk => desk.name) == [name]
 }
 
 test "however a row is drawn, it's refused or has just its desks and its walls" (seed: u32) {
