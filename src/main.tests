@@ -122,16 +122,24 @@ test "a mistake is reported with its file and line" with scenarios {
   expect_refusal(teams, roster, 2, message)
 }
 
-fn expect_bad_map(map: Str, message: Str) {
-  with_files("Design,,Mon,", "Ann,Design,\nBo,Design,", map, () => {
-    expect run_command(arguments)
-      == CommandResult { exit_code: 2, stderr: "desks: floor.txt, {message}\n" }
-  })
+fn expect_mistake(message: Str) {
+  expect run_command(arguments) == CommandResult { exit_code: 2, stderr: "desks: {message}\n" }
 }
 
 test "nobody is seated in the kitchen" with scenarios {
   hint = "write . for a space that isn't a desk"
-  expect_bad_map("A1 Kitchen A2", "line 1: \"Kitchen\" needs a digit to be a desk's name ({hint})")
+  with_files("Design,,Mon,", "Ann,Design,\nBo,Design,", "A1 Kitchen A2", () => {
+    expect_mistake("floor.txt, line 1: \"Kitchen\" needs a digit to be a desk's name ({hint})")
+  })
+}
+
+test "a wall that's drawn as # doesn't hide half the floor" with scenarios {
+  roster = "Ann,Design,\nBo,Design,\nCy,Sales,\nDi,Sales,"
+  with_files("Design,,Mon,\nSales,,Mon,", roster, "A1 A2 # A3 A4", () => {
+    expect_mistake(
+      "floor.txt, line 1: a # starts a comment, which needs a line to itself (write . for a wall)"
+    )
+  })
 }
 
 test "an invisible character doesn't make a second person or a new need" with scenarios {
