@@ -125,6 +125,22 @@ test "no character that touches a desk's name can hide the desks after it" {
   }
 }
 
+test "no character that starts a word can hide the rest of a row, or of a list of equipment" {
+  rest = each("", " ")
+  for code in 0..=0xffff {
+    c = Char.of(u32(code)) else continue
+    desks = "a1 {c}{rest}y1 z1"
+    if last_desk(desks) is some(desk) { expect desk.name == "z1" }
+    if last_desk("a1 y1 z1\nlamp: {desks}") is some(desk) { expect desk.equipment == ["lamp"] }
+  }
+}
+
+// Returns none if the map is refused.
+fn last_desk(map: Str) -> Desk? {
+  floor = read(map) catch _ { return none }
+  floor.desks.last()
+}
+
 test "two rows touch only across comments in words, and equipment that lists desks" {
   passable: List<Text> = ["# by the window", "# note:", "lamp: a1", "lamp: a1 ###"]
   others: List<Text> = ["", ".", "#", "## ##", " #---#", "Wing 2:", "Wing 2: # quiet"]
