@@ -11,8 +11,8 @@
 - Can someone belong to two teams? Not here: a name may be on the roster only once.
 - How long may a run take? There's no limit, and 200 people in 80 teams, with 1,000 overlaps and ten
   kinds of scarce equipment, can take five minutes. A limit would sometimes mean no plan instead.
-- May a row of the map end with a comment? It may, so in `A1 # A2`, a wall that's drawn as `#` hides
-  desk A2. The alternative is to allow comments only on lines of their own.
+- May a heading have a comment, as in `South wing: # quiet`? It's refused like any other `#` that
+  doesn't begin its line, and so doesn't separate two rows.
 
 ## Rules that must always hold
 1. If my team is due in, I have exactly one desk that day.
@@ -23,6 +23,8 @@
 6. If two teams need to meet and share no day, the report says so.
 7. I'm told that no plan exists only if none does.
 8. I'm told that no other week misses fewer overlaps only if none does.
+9. I'm never seated at a word with no digit, and nothing in the middle of a row hides the desks
+   after it.
 
 ## Other rules
 - Among weeks with equally many overlaps, the one with the most even attendance is preferred. A day
@@ -46,4 +48,3 @@
 - A desk's name is letters and digits, whose parts may be joined by a `-`, a `_`, or a `.` that comes
   before a digit. So a wall that's drawn as `|`, or that touches a name, is refused and not sat at.
   The digit that a name needs may be of any script.
-- On the map, a comment's `#` can't touch the word before it, so `A#1` is refused.

@@ -36,7 +36,7 @@ it hopes to share a day with.
 **floor.txt** draws the desks by name, in rows of equal length. Desks are neighbors if they're side by
 side or one above the other, or if there's nothing between them but `~`, an aisle that people can talk
 across. A `.` is a wall or an empty space, and separates them. A line with a colon lists the desks
-that have a piece of equipment, and `#` starts a comment.
+that have a piece of equipment.
 
     A1 A2 ~ A3
     B1 B2 . .
@@ -45,6 +45,9 @@ that have a piece of equipment, and `#` starts a comment.
 
 A desk's name needs at least one digit, as in `7`, `north-3` or `3.14`. So `Kitchen` in a row is
 refused, but a label such as `Room2` is taken for a desk. Write `.` for a space that isn't one.
+
+A comment starts with `#` and has a line to itself, which may be indented. A `#` on any other line is
+refused, but a row that begins with `#` is taken for a comment. Write `.` for a wall.
 
 Each day's map shows the same grid with a team's tag on each desk, or `___` where it's free:
 

@@ -63,16 +63,18 @@ pub fn read(text: Str) -> Floor {
 
   var floor = Floor { desks: [], rows: [] }, desk_by_key = Map<Text, Size>()
   var equipment_lines = List<(Int, Str)>(), follows_divider = false
-  for index, whole_line in text.lines() {
+  for index, line in text.lines() {
     invariant floor.is_unlinked()
 
-    check_is_one_line(whole_line, index + 1)
-    (line, comment) = cut_comment(whole_line, index + 1)
-    if is_divider(line, comment else "") {
+    check_is_one_line(line, index + 1)
+    check_has_no_stray_hash(line, index + 1)
+    if is_divider(line) {
       follows_divider = true
+    } else if is_comment(line) {
+      continue
     } else if line.has(':') {
       equipment_lines.push((index + 1, line))
-    } else if not unicode.trim(line).is_empty() {
+    } else {
       if follows_divider { floor.add_row_of_gaps() }
       floor.add_row(line, index + 1, edit desk_by_key)
       follows_divider = false
@@ -100,22 +102,21 @@ fn check_is_one_line(text: Str, line: Int) {
   }
 }
 
-// A # that touches a word is probably a wall or part of a name, so the rest of the line matters.
-fn cut_comment(text: Str, line: Int) -> (Str, Str?) {
-  if unicode.words(text).first_where(word => word.has('#')) is some(word)
-      and not word.starts_with("#") {
-    hint = "write . for a wall"
-    fail Mistake { line, message: "a # starts a comment, and needs a space before it ({hint})" }
-  }
+fn is_comment(text: Str) -> Bool { unicode.trim(text).starts_with("#") }
 
-  text.cut('#')
+// A # later in a line may be a wall or part of a name, so the rest of the line can't be dropped.
+fn check_has_no_stray_hash(text: Str, line: Int) {
+  if text.has('#') and not is_comment(text) {
+    hint = "write . for a wall"
+    fail Mistake { line, message: "a # starts a comment, which needs a line to itself ({hint})" }
+  }
 }
 
 // A blank line, a wall such as ##### or a heading such as "South wing:" separates two rows.
-fn is_divider(text: Str, comment: Str) -> Bool {
+fn is_divider(text: Str) -> Bool {
+  if is_comment(text) { return not has_letter_or_digit(text) }
   drawn = unicode.trim(text)
-  if drawn.is_empty() { return not has_letter_or_digit(comment) }
-  drawn.cut(':') is (_, some(""))
+  drawn.is_empty() or drawn.cut(':') is (_, some(""))
 }
 
 fn has_digit(text: Str) -> Bool { text.char_list().any(c => unicode.is_digit(c)) }

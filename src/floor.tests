@@ -23,7 +23,7 @@ test "neighbors reach straight across aisles, but not across gaps or blank lines
 }
 
 test "equipment may be listed anywhere, in any case" {
-  floor = read("Standing Desk: a1 # by the window\r\nA1 A2\r\nlamp: A1 A1\r\nspare:")
+  floor = read("Standing Desk: a1\r\nA1 A2\r\nlamp: A1 A1\r\nspare:")
   expect floor.desks.map(desk => desk.equipment) == [["standing desk", "lamp"], []]
 }
 
@@ -55,7 +55,13 @@ test "a wall that touches a desk's name doesn't vanish into it" {
 
 test "a # inside a word doesn't hide the rest of its line" {
   expect mistake_in(each("A#1 A#2 A#3\nB#1 B#2 B#3", "A1#A2", "A1# A2", "lamp: a1#b1\na1 b1"))
-    == "1: a # starts a comment, and needs a space before it (write . for a wall)"
+    == "1: a # starts a comment, which needs a line to itself (write . for a wall)"
+}
+
+test "a comment can't share its line with a row, a list of equipment or a heading" {
+  line = each("B1 # north", "B1 #", ". # B1", "lamp: A1 # new", "lamp: A1 ###", "Wing 2: # quiet")
+  expect mistake_in("A1\n{line}")
+    == "2: a # starts a comment, which needs a line to itself (write . for a wall)"
 }
 
 test "a heading or a wall between two rows doesn't vanish" {
@@ -142,8 +148,8 @@ fn last_desk(map: Str) -> Desk? {
 }
 
 test "two rows touch only across comments in words, and equipment that lists desks" {
-  passable: List<Text> = ["# by the window", "# note:", "lamp: a1", "lamp: a1 ###"]
-  others: List<Text> = ["", ".", "#", "## ##", " #---#", "Wing 2:", "Wing 2: # quiet"]
+  passable: List<Text> = ["# by the window", "# note:", "lamp: a1", "\t # indented: a1 #2"]
+  others: List<Text> = ["", ".", "#", "## ##", " #---#", "Wing 2:"]
   between = [each(passable + others), each(passable + others)]
   floor = read("North:\n###\na1\n{between.join("\n")}\nb1\n###\nspare:")
   expect floor.are_neighbors(0, 1) == between.all(line => passable.has(line))

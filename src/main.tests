@@ -142,6 +142,15 @@ test "a wall that's drawn as # doesn't hide half the floor" with scenarios {
   })
 }
 
+test "a comment may be indented, and a desk's name may be just a number" with scenarios {
+  map = "# Floor #3: east side\n3.14 . 7\n  # by the window\nnorth-3 . .\nlamp: 3.14\n"
+  with_files("Design,1,Mon,", "Ann,Design,lamp\nBo,Design,", map, () => {
+    stdout = run_command(arguments).stdout
+    expect stdout.contains("SPLIT TEAMS: 0\n\nTHE DESKS\n3.14     .  7\nnorth-3  .  .\n\n")
+    expect stdout.contains("MONDAY: 2 of 3 desks in use\nDES  .  ___\nDES  .  .\n\n")
+  })
+}
+
 test "an invisible character doesn't make a second person or a new need" with scenarios {
   (roster, exit_code, stderr) = each(
     ("Ann,A,lamp\u{200b}", 0, ""),

@@ -54,14 +54,15 @@ class Office:
 
     def read_floor(self, lines):
         self.grid, equipped, follows_divider = [], [], False
-        for whole_line in lines:
-            line = whole_line.split("#")[0]
-            if re.fullmatch(r"\s*(#[\W_]*)?", whole_line) or line.rstrip().endswith(":"):
+        for line in lines:
+            if re.fullmatch(r"\s*(#[\W_]*|[^#]*:\s*)?", line):
                 follows_divider = True
+            elif "#" in line:
+                assert line.lstrip().startswith("#"), line
             elif ":" in line:
                 item, desks = line.split(":")
                 equipped += [(key(item), key(desk)) for desk in desks.split()]
-            elif line.strip():
+            else:
                 if follows_divider and self.grid:
                     self.grid.append(["."] * len(self.grid[0]))
                 self.grid.append(line.split())

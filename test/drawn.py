@@ -31,7 +31,8 @@ def draw_floor(rng):
             if row[x] == "desk":
                 row[x] = f"{rng.choice(['d', 'É', 'window-'])}{x}{y}"
                 equipment[row[x]] = [item for item in EQUIPMENT if rng.random() < 0.45]
-        lines.append(rng.choice([" ", "\t", "   "]).join(row) + rng.choice(["", "", " # note: x"]))
+        lines.append(rng.choice([" ", "\t", "   "]).join(row))
+        lines += rng.choice([[], [], [" # note: x"]])
         lines += rng.choice([[], [], [], [], [""], ["# a comment"]])
 
     for item in EQUIPMENT:
