@@ -151,6 +151,16 @@ test "a comment may be indented, and a desk's name may be just a number" with sc
   })
 }
 
+test "a comma between two items doesn't lose them" with scenarios {
+  problem = "line 2: the equipment's name can't have a comma in it"
+  (needs, map, message) = each(
+    ("\"lamp, arm\"", "A1\nlamp: A1\narm: A1", "roster.csv, {problem} (put ; between two items)"),
+    ("lamp", "A1\nlamp, arm: A1", "floor.txt, {problem} (give each item a line of its own)"),
+  )
+
+  with_files("Design,,Mon,", "Ann,Design,{needs}", map, () => expect_mistake(message))
+}
+
 test "an invisible character doesn't make a second person or a new need" with scenarios {
   (roster, exit_code, stderr) = each(
     ("Ann,A,lamp\u{200b}", 0, ""),
