@@ -82,3 +82,26 @@ test "equipment that's written alike in both files is refused, or suits its pers
 
   expect office.people[0].needs == office.floor.desks[0].equipment
 }
+
+test "a list in either file is refused, or read as just its items" (seed: u32) {
+  var rng = random.new(seed), list = ""
+  kinds: List<Text> = ["arm", "lamp", "standing desk"]
+  items = rng.sample(kinds, rng.between(1, 3))
+  separators = [";", "; ", ",", ", ", " , ", ";,"]
+  for index, item in items {
+    list.add(item)
+    if index < items.size - 1 or rng.chance(0.3) {
+      list.add(separators[rng.below(separators.size)])
+    }
+  }
+
+  is_on_map = each(false, true)
+  (needs, map) = if is_on_map { ("", "A1\n{list}: A1") } else { (list, "A1") }
+  office = office_of("A,1,,", "Ann,A,\"{needs}\"", map) catch _ {
+    expect list.has(',') or (is_on_map and list.has(';'))
+    return
+  }
+
+  found = office.people[0].needs + office.floor.desks[0].equipment
+  expect found.sorted() == items.sorted()
+}
