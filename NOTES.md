@@ -37,7 +37,7 @@
 - An overlap that both teams ask for counts once.
 - Names of people, teams, desks, equipment and columns match whatever their case, spacing and
   invisible characters. They can't have control characters. A team's can't have a `;`, and
-  equipment's can't have a `;`, a `:` or a `#`.
+  equipment's can't have a `,`, a `;`, a `:` or a `#`.
 - Every team needs someone on the roster, and everyone on the roster needs a listed team.
 - The files are UTF-8. A CSV file has to have all of its columns, in any order. Other columns and
   empty rows are ignored.

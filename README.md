@@ -23,7 +23,8 @@ it hopes to share a day with.
     Sales,3,Mon,
     Legal,,Thu Fri,Sales
 
-**roster.csv** has a row for each person, with any equipment that they need.
+**roster.csv** has a row for each person, with any equipment that they need. Put `;` between two
+items, since a comma in the name of equipment is refused, here and on the map.
 
     name,team,needs
     Ann,Design,standing desk; drawing tablet
@@ -36,7 +37,7 @@ it hopes to share a day with.
 **floor.txt** draws the desks by name, in rows of equal length. Desks are neighbors if they're side by
 side or one above the other, or if there's nothing between them but `~`, an aisle that people can talk
 across. A `.` is a wall or an empty space, and separates them. A line with a colon lists the desks
-that have a piece of equipment.
+that have one piece of equipment.
 
     A1 A2 ~ A3
     B1 B2 . .

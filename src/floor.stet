@@ -194,7 +194,7 @@ fn Floor.add_equipment(edit self, text: Str, line: Int, desk_by_key: Map<Text, S
   claim if (old self).is_unlinked() { @is_unlinked() }
 
   (before, some(desk_names)) = text.cut(':') else panic("an equipment line has a colon")
-  item = input.read_equipment(before, line)
+  item = input.read_equipment(before, line, hint: "give each item a line of its own")
   for name in unicode.words(desk_names) {
     desk = desk_by_key.get(input.key(name))
       else fail Mistake { line, message: "desk {name} isn't on the map" }

@@ -17,9 +17,14 @@ pub fn read_name(text: Str, what: Str, line: Int) -> Text {
 }
 
 // Returns the key for a piece of equipment, which both the roster and the map have to be able to
-// name. The roster would end the name at a `;`, and the map at a `:` or a `#`.
-pub fn read_equipment(text: Str, line: Int) -> Text {
+// name. The roster would end the name at a `;`, and the map at a `:` or a `#`. A comma is
+// probably meant to separate two items, and `hint` says how this file does that.
+pub fn read_equipment(text: Str, line: Int, hint: Str) -> Text {
   name = read_name(text, "equipment's name", line)
+  if name.has(',') {
+    fail Mistake { line, message: "the equipment's name can't have a comma in it ({hint})" }
+  }
+
   if name.char_list().any(c => c is ';' | ':' | '#') {
     fail Mistake { line, message: "the equipment's name can't have a ; or a : or a # in it" }
   }

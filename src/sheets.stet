@@ -36,7 +36,9 @@ pub fn read_roster(text: Str, teams: [Team]) -> List<Person> {
     line_by_key[input.key(name)] = row.line
     team = row.find_team(row.cell("team"), team_by_key)
     var needs = List<Text>()
-    for item in row.items("needs") { _ = needs.push_unique(input.read_equipment(item, row.line)) }
+    for item in row.items("needs") {
+      _ = needs.push_unique(input.read_equipment(item, row.line, hint: "put ; between two items"))
+    }
 
     people.push(Person { name, team, needs: needs.sorted() })
   }

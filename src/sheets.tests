@@ -76,7 +76,7 @@ test "equipment that's written alike in both files is refused, or suits its pers
   pieces = ["lamp", "Arm", "27", "é", " ", ";", ";", ",", ":", "#", "/", "&", "-"]
   item = List.filled_by(rng.between(1, 4), _ => pieces[rng.below(pieces.size)]).join("")
   office = office_of("A,1,,", "Ann,A,\"big {item}\"", "x1 . . . . .\nbig {item}: x1") catch _ {
-    expect item.char_list().any(c => c is ';' | ':' | '#')
+    expect item.char_list().any(c => c is ';' | ':' | '#' | ',')
     return
   }
 
@@ -104,4 +104,11 @@ test "a list in either file is refused, or read as just its items" (seed: u32) {
 
   found = office.people[0].needs + office.floor.desks[0].equipment
   expect found.sorted() == items.sorted()
+}
+
+test "a person, a team and a heading on the map may have a comma" {
+  teams = "\"Sales, East\",1,,\nB,1,,\"Sales, East\""
+  office = office_of(teams, "\"Park, Zoë\",\"Sales, East\",", "Level 2, south:\nA1")
+  expect office.people == [Person { name: "Park, Zoë", team: 0 }]
+  expect office.overlaps == [Overlap { first: 0, second: 1 }]
 }
