@@ -60,3 +60,33 @@ test "no team is split if each could have a room of its own" (seed: u32) {
   teams = List.filled_by(sizes.size, team => Size(team))
   expect seat_day(office, Distances(office.floor), teams, edit rng).scatter.splits == 0
 }
+
+// From Monday to Thursday, Legal needs the only desk beside Ann's.
+fn office_with_a_clash(more_teams: Str, more_people: Str) -> Office {
+  office_of(
+    "Design,1,,\nLegal,4,Mon Tue Wed Thu,\nSales,1,Fri,\n{more_teams}",
+    "Ann,Design,lamp\nBo,Design,\nCy,Legal,arm\nDi,Sales,phone\nEd,Sales,screen\n{more_people}",
+    "A1 A2 A3 . B1 B2\nlamp: A1\narm: A2\nphone: B1\nscreen: B2",
+  )
+}
+
+fn attendance(plan: Plan) -> List<Int> { plan.seating.map(seats => Int(seats.size)) }
+
+test "sitting together comes before even attendance" {
+  plan = make(office_with_a_clash("", ""), each(1..=8)).plan
+  expect split_count(plan) == 0
+  expect plan.week[0] == [:friday] and attendance(plan) == [1, 1, 1, 1, 4]
+}
+
+test "two teams trade days so that one can sit together" {
+  plan = make(office_with_a_clash("Support,4,,", "Flo,Support,lamp"), each(1..=8)).plan
+  expect split_count(plan) == 0
+  expect plan.week[0] == [:friday] and attendance(plan) == [2, 2, 2, 2, 4]
+}
+
+test "an overlap comes before sitting together" {
+  roster = "Ann,Design,lamp\nBo,Design,\nCy,Legal,arm"
+  office = office_of("Design,1,,Legal\nLegal,1,Mon,", roster, "A1 A2 A3\nlamp: A1\narm: A2")
+  plan = make(office, each(1..=8)).plan
+  expect plan.missed_overlaps().is_empty() and split_count(plan) == 1
+}
