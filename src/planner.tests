@@ -1,5 +1,5 @@
 import ./floor
-import ./samples { office_of, plain_office, small_office }
+import ./samples { fewest_splits, office_of, plain_office, small_office }
 
 fn split_count(plan: Plan) -> Int { Weekday.all.sum(day => plan.splits_on(day).size) }
 
@@ -89,4 +89,79 @@ test "an overlap comes before sitting together" {
   office = office_of("Design,1,,Legal\nLegal,1,Mon,", roster, "A1 A2 A3\nlamp: A1\narm: A2")
   plan = make(office, each(1..=8)).plan
   expect plan.missed_overlaps().is_empty() and split_count(plan) == 1
+}
+
+// Four teams and a row of six desks. Someone in each team needs one particular desk, so the teams
+// are often in each other's way.
+fn cramped_office(seed: u32) -> Office {
+  var rng = random.new(seed), teams = "", roster = ""
+  for team in 0..4 {
+    day_count = rng.between(1, 3)
+    required = rng.sample(["Mon", "Tue", "Wed", "Thu", "Fri"], rng.between(0, day_count))
+    meets = List.filled_by(team, other => "T{other}").filter(_ => rng.chance(0.25))
+    teams.add("T{team},{day_count},{required.join(" ")},{meets.join(";")}\n")
+    roster.add("P{team},T{team},item{if rng.chance(0.8) { team } else { rng.below(4) }}\n")
+    for member in 0..rng.below(3) { roster.add("P{team}-{member},T{team},\n") }
+  }
+
+  var map = "d1 d2 d3 d4 {if rng.chance(0.3) { "." } else { "~" }} d5 d6"
+  for item, desk in rng.sample([1, 2, 3, 4, 5, 6], 4) { map.add("\nitem{item}: d{desk}") }
+  office_of(teams, roster, map)
+}
+
+// The model: it tries every week that starts with `week`, and returns the least of their missed
+// overlaps, splits and unevenness, in that order. `splits` has the fewest for each set of teams.
+fn best_score(office: Office, splits: [Int?], week: [List<Weekday>]) -> (Int, Int, Int)? {
+  team = office.teams.get(week.size) else return score_of(office, splits, week)
+  subsets(5)
+    .map(indexes => indexes.map(index => Weekday.all[index]))
+    .filter(days => days.size == team.day_count and team.required_days.all(day => days.has(day)))
+    .filter_map(days => best_score(office, splits, week + [days]))
+    .min()
+}
+
+fn score_of(office: Office, splits: [Int?], week: [List<Weekday>]) -> (Int, Int, Int)? {
+  missed =
+    office.overlaps.count(pair => week[pair.first].all(day => not week[pair.second].has(day)))
+  var split_total = 0, unevenness = 0
+  for day in Weekday.all {
+    split_total += try splits[schedule.teams_in(week, day).sum(team => 1 << team)]
+    unevenness += office.people.count(person => week[person.team].has(day)).pow(2)
+  }
+
+  (missed, split_total, unevenness)
+}
+
+// Each subset of 0..count is at the position whose bits are its members.
+fn subsets(count: Int) -> List<List<Size>> {
+  all = List.filled_by(count, at => Size(at))
+  List.filled_by(1 << count, bits => all.filter(at => ((bits >> at) & 1) == 1))
+}
+
+fn expect_best_plan(seed: u32) {
+  office = cramped_office(seed)
+  everyone = List.filled_by(office.people.size, person => Size(person))
+  splits = subsets(office.teams.size).map(teams => {
+    fewest_splits(office, everyone.filter(person => teams.has(office.people[person].team)), [])
+  })
+
+  best = best_score(office, splits, []) else {
+    expect make(office, seed) fails Shortage(_)
+    return
+  }
+
+  plan = make(office, seed).plan
+  unevenness = attendance(plan).sum(count => count * count)
+  expect (plan.missed_overlaps().size, split_count(plan), unevenness) == best
+}
+
+test "no plan has fewer missed overlaps, or else fewer splits, or else evener days" (seed: u32) {
+  set_time_limit(120s)
+  expect_best_plan(seed)
+}
+
+// Few offices have a split that another week avoids, so a short run of drawn ones may meet none.
+test "the same holds for 200 fixed offices" {
+  set_time_limit(120s)
+  expect_best_plan(u32(each(0..200)))
 }

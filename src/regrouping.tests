@@ -1,30 +1,5 @@
 import ./growing
-import ./patches
-import ./samples { can_seat, office_of, small_office }
-
-fn patch_counts(office: Office, seats: [Seat]) -> List<Int> {
-  List.filled_by(office.teams.size, team => {
-    desks = seats.filter(seat => office.people[seat.person].team == team).map(seat => seat.desk)
-    patches.find(office.floor, desks).size
-  })
-}
-
-// The model: it tries every desk for each of `people` in turn.
-fn fewest_splits(office: Office, people: [Size], seats: [Seat]) -> Int? {
-  person = people.first() else return patch_counts(office, seats).count(count => count > 1)
-  var fewest = List<Int>()
-  for index, desk in office.floor.desks {
-    is_taken = seats.any(seat => seat.desk == index)
-    if is_taken or office.people[person].needs.any(item => not desk.equipment.has(item)) {
-      continue
-    }
-
-    longer = seats + [Seat { person, desk: index }]
-    if fewest_splits(office, people[1..], longer) is some(count) { fewest.push(count) }
-  }
-
-  fewest.min()
-}
+import ./samples { can_seat, fewest_splits, office_of, patch_counts, small_office }
 
 fn expect_fewest_splits(seed: u32) {
   office = small_office(seed)

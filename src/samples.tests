@@ -1,7 +1,8 @@
-// Offices for the tests of other modules, and a slow model of what can be seated.
+// Offices for the tests of other modules, and slow models of what can be seated, and how well.
 import random { Rng }
 import ./floor
 import ./office { Office, Overlap, Person, Team, Weekday }
+import ./patches
 import ./plan { Plan, Seat }
 import ./sheets
 
@@ -57,6 +58,30 @@ fn can_seat_rest(office: Office, people: [Person], taken: [Int]) -> Bool {
   }
 
   false
+}
+
+pub fn patch_counts(office: Office, seats: [Seat]) -> List<Int> {
+  List.filled_by(office.teams.size, team => {
+    desks = seats.filter(seat => office.people[seat.person].team == team).map(seat => seat.desk)
+    patches.find(office.floor, desks).size
+  })
+}
+
+// Tries every desk that isn't in `seats` for each of `people` in turn.
+pub fn fewest_splits(office: Office, people: [Size], seats: [Seat]) -> Int? {
+  person = people.first() else return patch_counts(office, seats).count(count => count > 1)
+  var fewest = List<Int>()
+  for index, desk in office.floor.desks {
+    is_taken = seats.any(seat => seat.desk == index)
+    if is_taken or office.people[person].needs.any(item => not desk.equipment.has(item)) {
+      continue
+    }
+
+    longer = seats + [Seat { person, desk: index }]
+    if fewest_splits(office, people[1..], longer) is some(count) { fewest.push(count) }
+  }
+
+  fewest.min()
 }
 
 // Teams of these sizes that are in on `day_count` days, and one row of desks.
