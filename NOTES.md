@@ -1,11 +1,10 @@
 # Notes
 
 ## Open questions about the spec
+- May avoiding a split change which overlaps are missed, if no more of them are? It may, since weeks
+  are compared by how many they miss. Rule 10 is read in that way.
 - Are "required days" a number of days, or particular weekdays? A team can give either or both.
 - How much overlap do teams that "need to meet" want? One shared day a week is taken to be enough.
-- Which matters more, an overlap or a team sitting together? Overlaps come first.
-- Should days be changed to avoid a split, if that costs no overlap? They aren't, so two large teams
-  may get the same day on a floor with one large room. Trying other weeks would take longer.
 - What if the required days can't all be seated? Nobody's days are cut: the command prints no plan,
   and says what is short.
 - Can someone belong to two teams? Not here: a name may be on the roster only once.
@@ -25,11 +24,13 @@
 8. I'm told that no other week misses fewer overlaps only if none does.
 9. I'm never seated at a word with no digit, and nothing in the middle of a row hides the desks
    after it.
+10. Avoiding a split never costs me an overlap, a required day or my equipment.
+11. Trying other weeks never leaves me with a worse plan: by missed overlaps, then by splits, and
+    then by even attendance.
 
 ## Other rules
-- Among weeks with equally many overlaps, the one with the most even attendance is preferred. A day
-  may still be left empty if that gains an overlap.
-- Days are chosen before desks, and aren't changed to avoid a split.
+- Attendance is more even if the squares of the days' headcounts add up to less. A day may be left
+  empty if that gains an overlap or avoids a split.
 - If nobody who is in needs equipment, and each team could have a room of its own, none is split.
 - Equipment comes before sitting together. An equipped desk may go to someone who doesn't need it.
 - Each day is seated afresh, so a person's desk can differ from day to day.

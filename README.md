@@ -12,6 +12,17 @@ to avoid, or scores of tiny teams, takes several. If most people need scarce equ
 kinds, it can take minutes. The same files always give the same plan, and `--seed 2` asks for
 another.
 
+## Which week it chooses
+
+1. The fewest missed overlaps.
+2. Then the fewest splits, as SPLIT TEAMS counts them: one for each team on each day.
+3. Then the most even attendance.
+
+It chooses days first, and seats them. If that splits a team, it tries other weeks, in which several
+teams may trade days. That has a fixed amount of work, which adds up to about five seconds for 200
+people. So a large office may keep a split that some other week avoids, or have less even days than it
+could.
+
 ## The three files
 
 **teams.csv** has a row for each team. `days` is how many days a week it's in, and `required` has the
@@ -82,6 +93,8 @@ for your office that has passed the check, and that the check passes exactly the
 - The command exits with 1, for "no plan exists", only if no plan at all would pass that check.
 - A week is marked as the best only if no plan that would pass misses fewer overlaps. That the report
   says "No other week misses fewer" only for such a week is only tested.
+- Trying other weeks never gives a worse plan than the first, by the order above, so it never misses
+  more overlaps. A first plan that has no split is kept as it is.
 - Every desk's name has a digit, so nobody is seated at a word that has none.
 - Two desks are neighbors exactly if they share a row or a column of the grid, with nothing but
   aisles between them. So it goes both ways.
@@ -103,8 +116,9 @@ The claims are beside the code, and src/proofs/ has the longer arguments about t
   with trying every week. A large one with scarce equipment may exit with 4 though it has a plan, as
   one in test/cut_short.py does.
 - Exit codes 2, 3, 4 and 141.
-- How good a plan is. Each search stops after a fixed amount of work, so a large office may get a
-  missed overlap or a split that some other plan avoids.
+- How good a plan is. Offices of four teams are compared with every week and every seating, and
+  test/rooms.py has two large ones with walled rooms. Each search stops after a fixed amount of work,
+  so a large office may get a missed overlap or a split that some other plan avoids.
 
 Nothing limits the time of a whole run. The search for a week starts again whenever its week turns
 out to be short of some mix of equipment.

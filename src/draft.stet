@@ -176,6 +176,10 @@ pub fn Draft.misses(self, team: Size, choice: Days?) -> Int {
   @partners[team].count(other => @choices[other] is some(theirs) and not share_a_day(days, theirs))
 }
 
+// This is least when the days are equally busy, which leaves each some room to keep teams together.
+// The first limit is the whole floor's.
+pub fn Draft.crowding(self) -> Int { @loads[0].sum(load => load * load) }
+
 pub fn Draft.week(self) -> List<List<Weekday>> {
   claim choices_of(result) == @choices
 

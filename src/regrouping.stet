@@ -18,6 +18,8 @@ pub Scatter is Ordered
 
 pub data Seating { seats: List<Seat>, scatter: Scatter }
 
+pub const full_effort = 40_000_000
+
 const hottest = 60.0
 const coldest = 4.0
 

@@ -129,12 +129,10 @@ fn Walk.days_of(self, team: Size) -> Days {
 
 fn Walk.cost(self) -> F64 {
   desks = F64(@draft.limits[0].desk_count)
-  F64(@draft.missed) + @penalty * F64(@draft.excess) + 4.0 * F64(@crowding()) / (desks * desks)
+  F64(@draft.missed)
+    + @penalty * F64(@draft.excess)
+    + 4.0 * F64(@draft.crowding()) / (desks * desks)
 }
-
-// This is least when the days are equally busy, which leaves each some room to keep teams together.
-// The first limit is the whole floor's.
-fn Walk.crowding(self) -> Int { @draft.loads[0].sum(load => load * load) }
 
 fn Walk.keep_if_best(edit self) {
   claim @follows(old self)
@@ -142,7 +140,7 @@ fn Walk.keep_if_best(edit self) {
 
   if @draft.excess > 0 { return }
   proof excess_means_overfull(@draft)
-  rank = (@draft.missed, @crowding())
+  rank = (@draft.missed, @draft.crowding())
   if @best is some(best) and best.rank <= rank { return }
   @best = Best { rank, choices: @draft.choices }
 }
