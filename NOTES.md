@@ -3,13 +3,6 @@
 ## Open questions about the spec
 - May avoiding a split change which overlaps are missed, if no more of them are? It may, since weeks
   are compared by how many they miss. Rule 10 is read in that way.
-- Are "required days" a number of days, or particular weekdays? A team can give either or both.
-- How much overlap do teams that "need to meet" want? One shared day a week is taken to be enough.
-- What if the required days can't all be seated? Nobody's days are cut: the command prints no plan,
-  and says what is short.
-- Can someone belong to two teams? Not here: a name may be on the roster only once.
-- How long may a run take? There's no limit, and 200 people in 80 teams, with 1,000 overlaps and ten
-  kinds of scarce equipment, can take five minutes. A limit would sometimes mean no plan instead.
 - May a heading have a comment, as in `South wing: # quiet`? It's refused like any other `#` that
   doesn't begin its line, and so doesn't separate two rows.
 
@@ -35,7 +28,9 @@
 - Equipment comes before sitting together. An equipped desk may go to someone who doesn't need it.
 - Each day is seated afresh, so a person's desk can differ from day to day.
 - A team comes in whole. With `days` of 0 it never does, and its overlaps are listed as missed.
-- An overlap that both teams ask for counts once.
+- Nobody's days are ever cut. If they can't all be seated, no plan is printed.
+- A person is in one team, so a name may be on the roster only once.
+- One shared day is an overlap. One that both teams ask for counts once.
 - Names of people, teams, desks, equipment and columns match whatever their case, spacing and
   invisible characters. They can't have control characters. A team's can't have a `;`, and
   equipment's can't have a `,`, a `;`, a `:` or a `#`.
