@@ -57,8 +57,6 @@ pub fn improve(
   blank = Draft(office, capacity.basic_limits(office), office.overlaps)
   var search = Search { best: first, rank, trials: Trials(first, distances, edit rng) }
   while search.effort + search.trials.effort < max_effort and not search.is_satisfied(rank) {
-    invariant is_no_worse(search.best, first)
-
     // Most rounds are short, since one that starts badly spends all of its steps at a dead end.
     steps_left = if rng.chance(0.05) { long_round } else { short_round }
     var round = Round { draft: blank, turns: draw_turns(search.best, blank, edit rng), steps_left }

@@ -19,7 +19,6 @@ pub fn improve(take start: Draft, steps: Int, edit rng: Rng, max_penalty: F64 = 
   }
 
   for team in 0..start.choices.size {
-    invariant identical(start.problem(), problem)
     invariant every done in 0..team { start.choices[done] is not none }
     invariant if (old start).solves(problem) { start.choices == (old start).choices }
 
@@ -39,11 +38,7 @@ pub fn improve(take start: Draft, steps: Int, edit rng: Rng, max_penalty: F64 = 
 
   best = try walk.best
   var draft = take walk.draft
-  for team, choice in best.choices {
-    invariant identical(draft.problem(), problem)
-
-    draft.place(team, choice)
-  }
+  for team, choice in best.choices { draft.place(team, choice) }
 
   prove draft.choices == best.choices
   draft

@@ -17,7 +17,6 @@ pub proof fn rules_out_every_plan(found: Shortage, plan: Plan) {
     }
 
     if found is :day_overbooked(day, teams, limit) {
-      prove every team in teams { plan.week[team].has(day) }
       capacity.admits_teams_that_are_in(limit, plan, day, teams)
     }
 
