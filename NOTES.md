@@ -1,10 +1,9 @@
 # Notes
 
 ## Open questions about the spec
-- May avoiding a split change which overlaps are missed, if no more of them are? It may, since weeks
-  are compared by how many they miss. Rule 10 is read in that way.
-- May a heading have a comment, as in `South wing: # quiet`? It's refused like any other `#` that
-  doesn't begin its line, and so doesn't separate two rows.
+- Does a day still have "exactly its saved people" once one of them has left the roster, or their
+  team has been renamed? It doesn't, so a split on that day is mended, even if that moves people.
+- May `--save` name one of the three files? It's refused with 2, since that file would be lost.
 
 ## Rules that must always hold
 1. If my team is due in, I have exactly one desk that day.
@@ -17,16 +16,32 @@
 8. I'm told that no other week misses fewer overlaps only if none does.
 9. I'm never seated at a word with no digit, and nothing in the middle of a row hides the desks
    after it.
-10. Avoiding a split never costs me an overlap, a required day or my equipment.
+10. Avoiding a split never costs me an overlap, a required day or my equipment. Overlaps go by
+    their count, so it may change which are missed.
 11. Trying other weeks never leaves me with a worse plan: by missed overlaps, then by splits, and
-    then by even attendance.
+    then by even attendance. With `--keep`, lost days come before those, and moves after splits.
+12. If I save a plan and keep it with the same three files, everyone has the same days and desks,
+    whatever the seed.
+13. CHANGES lists everyone whose days or desks differ from the saved plan, with exactly what
+    differs, and nobody else.
+14. No saved plan, however stale or edited, costs anyone their one desk, their equipment or a
+    required day, or hides a split.
+15. If the three files get a plan without `--keep`, they get one with it, on the same seed.
+16. Only a run that exits with 0 changes the file that `--save` names.
 
 ## Other rules
 - Attendance is more even if the squares of the days' headcounts add up to less. A day may be left
   empty if that gains an overlap or avoids a split.
 - If nobody who is in needs equipment, and each team could have a room of its own, none is split.
 - Equipment comes before sitting together. An equipped desk may go to someone who doesn't need it.
-- Each day is seated afresh, so a person's desk can differ from day to day.
+- Each day is seated by itself, so a person's desk can differ from day to day.
+- The report is printed before the plan is saved, so a run whose save fails has printed it.
+- A saved plan has LF line endings, and names just as the report has them, even one that a
+  spreadsheet would take for a formula.
+- Every row of a saved plan needs a name and a team. A day at home is an empty cell, and not `-`.
+- A saved desk that's gone, or that lacks what its person needs now, still counts as a move.
+- A split on a day that's seated as saved counts like any other when weeks are compared.
+- CHANGES spells a name as the roster does, or as the saved plan does for someone who has left.
 - A team comes in whole. With `days` of 0 it never does, and its overlaps are listed as missed.
 - Nobody's days are ever cut. If they can't all be seated, no plan is printed.
 - A person is in one team, so a name may be on the roster only once.
@@ -40,7 +55,8 @@
 - A line ends with LF or CR LF. Any other line break inside a line of the map is refused.
 - A blank line between two rows of the map separates them, as a row of `.` would. So does a comment
   with no words, such as `#####`, and a line with nothing after its colon, such as `South wing:`.
-  Other comments and lists of equipment don't.
+  Other comments and lists of equipment don't. A heading with a comment, as in
+  `South wing: # quiet`, is refused.
 - A desk's name is letters and digits, whose parts may be joined by a `-`, a `_`, or a `.` that comes
   before a digit. So a wall that's drawn as `|`, or that touches a name, is refused and not sat at.
   The digit that a name needs may be of any script.
