@@ -7,9 +7,10 @@ import system
 import ./floor
 import ./input
 import ./office { Office }
-import ./plan { has_no_plan }
+import ./plan { Plan, has_no_plan }
 import ./planner
 import ./report
+import ./saved
 import ./schedule
 import ./sheets
 import ./shortage
@@ -20,6 +21,7 @@ data Options {
   roster: cli.File,  // a CSV file with the columns name, team and needs
   floor: cli.File,   // a map of the desks, with lines such as "lamp: A1 B2" for equipment
   seed: Int = 1,     // another number gives another plan
+  save: cli.File?,   // also write the plan to this CSV file
 }
 
 Options is cli.Cli { teams as "TEAMS", roster as "ROSTER", floor as "FLOOR" }
@@ -60,6 +62,41 @@ fn read_office(options: Options) -> Office {
   Office { floor: map, teams: sheet.teams, people, overlaps: sheet.overlaps }
 }
 
+// Saving over one of the three files would lose it.
+fn check_is_no_input(target: cli.File, options: Options) {
+  for file in [options.teams, options.roster, options.floor] {
+    // If the target can't be looked at, it isn't a file that was just read. Saving will say why.
+    if (io.is_same_file(target.path(), file.path()) catch _ { false }) {
+      fail Failure { trouble: :bad_input, message: "--save would overwrite {file.text()}" }
+    }
+  }
+}
+
+fn save(plan: Plan, target: cli.File) {
+  replace_file(target.path(), saved.text_of(plan)) catch e {
+    fail Failure { trouble: :output_lost, message: "the plan couldn't be saved: {e.unquoted()}" }
+  }
+}
+
+// The last step of a save, which syncs the folder, can fail once the new file is in place. This
+// puts the old one back then.
+fn replace_file(path: Path, text: Str) {
+  before = contents_of(path)
+  io.save(path, text) catch e {
+    after = contents_of(path)
+    if after != before and after == text.bytes {
+      if before is some(bytes) { io.save(path, bytes) } else { io.remove(path) }
+    }
+
+    fail e
+  }
+}
+
+// Returns none for anything but a file, since reading a pipe could wait forever.
+fn contents_of(path: Path) -> List<u8>? {
+  if io.stat(path)?.kind == :file { io.read(path) } else { none }
+}
+
 fn run(options: Options) {
   claim if fails Failure { trouble: :no_plan, .. } {
     any read_office returned office { has_no_plan(office) }
@@ -76,6 +113,7 @@ fn run(options: Options) {
   }
 
   office = read_office(options)
+  if options.save is some(target) { check_is_no_input(target, options) }
   outcome = planner.make(office, options.seed) catch e {
     fail match e {
       shortage.Shortage(found) => {
@@ -95,6 +133,9 @@ fn run(options: Options) {
   io.with_stdout(add => add(text)) catch e {
     fail Failure { trouble: :output_lost, message: "the output is incomplete: {e.text()}" }
   }
+
+  // This comes last, so that a run that fails in any other way leaves the file alone.
+  if options.save is some(target) { save(outcome.plan, target) }
 }
 
 fn main() -> u8 {

@@ -26,6 +26,11 @@ pub data Office { floor: Floor, teams: List<Team>, people: List<Person>, overlap
 
 pub fn Office.headcount(self, team: Int) -> Int { @people.count(person => person.team == team) }
 
+// Everyone, team by team, and in the roster's order within each.
+pub fn Office.people_by_team(self) -> List<Size> {
+  List.filled_by(@people.size, person => Size(person)).sorted_by(person => @people[person].team)
+}
+
 pub fn Person.is_suited_by(self, desk: Desk) -> Bool {
   claim result == every item in @needs { desk.equipment.has(item) }
 

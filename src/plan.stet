@@ -71,6 +71,12 @@ pub spec fn no_plan_misses_fewer(office: Office, week: [List<Weekday>]) -> Bool 
   }
 }
 
+// Returns none if that's a day at home.
+pub fn Plan.desk_name(self, person: Size, day: Weekday) -> Text? {
+  seat = try @seating[Int(day)].first_where(seat => seat.person == person)
+  @office.floor.desks[seat.desk].name
+}
+
 // The desks that a team's people have on a day.
 pub fn Plan.desks_of(self, team: Size, day: Weekday) -> List<Size> {
   claim every seat in @seating[Int(day)] {

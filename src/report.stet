@@ -85,20 +85,14 @@ fn day_section(plan: Plan, day: Weekday, tags: [Text]) -> Text {
 
 fn seat_section(plan: Plan) -> Text {
   var rows: List<List<Text>> = [row_of(["Name", "Team"], day => "{day.short}") + ["Needs"]]
-  for team_index, team in plan.office.teams {
-    for index, person in plan.office.people {
-      if person.team != team_index { continue }
-      row = row_of([person.name, team.name], day => desk_name(plan, index, day))
-      rows.push(row + [person.needs.join("; ")])
-    }
+  for index in plan.office.people_by_team() {
+    person = plan.office.people[index]
+    team = plan.office.teams[person.team]
+    row = row_of([person.name, team.name], day => plan.desk_name(index, day) else "-")
+    rows.push(row + [person.needs.join("; ")])
   }
 
   "WHO SITS WHERE\n{unicode.format_table(rows, [])}"
-}
-
-fn desk_name(plan: Plan, person: Size, day: Weekday) -> Text {
-  seat = plan.seating[Int(day)].first_where(seat => seat.person == person) else return "-"
-  plan.office.floor.desks[seat.desk].name
 }
 
 fn row_of(labels: [Text], cell: fn(Weekday) -> Text) -> List<Text> {

@@ -28,6 +28,14 @@ expect_text out 'Ann   Design  A2'
 expect_exit 3 sh -c '"$PROGRAM" teams.csv roster.csv floor.txt 1< floor.txt'
 expect_text err 'desks: the output is incomplete'
 
+# A plan that wasn't printed isn't saved either.
+expect_exit 3 sh -c '"$PROGRAM" teams.csv roster.csv floor.txt --save plan.csv 1< floor.txt'
+test ! -e plan.csv
+expect_exit 0 "$PROGRAM" teams.csv roster.csv floor.txt --save plan.csv
+expect_text plan.csv 'Ann,Design,A2,'
+expect_exit 3 "$PROGRAM" teams.csv roster.csv floor.txt --save missing/plan.csv
+expect_text err "the plan couldn't be saved"
+
 printf 'A1 A2\n' > bare.txt
 expect_exit 1 "$PROGRAM" teams.csv roster.csv bare.txt
 expect_text err 'Ann needs a desk with lamp'

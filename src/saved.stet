@@ -1,0 +1,16 @@
+// A plan as a CSV file, which the office manager may edit.
+import csv
+import ./office { Weekday }
+import ./plan { Plan }
+
+pub fn text_of(plan: Plan) -> Text {
+  var writer = csv.Writer.for_programs(',', line_ending: :lf)
+  writer.write_row(["name", "team"] + Weekday.all.map(day => "{day.short}"))
+  for index in plan.office.people_by_team() {
+    person = plan.office.people[index]
+    desks = Weekday.all.map(day => plan.desk_name(index, day) else "")
+    writer.write_row([person.name, plan.office.teams[person.team].name] + desks)
+  }
+
+  writer.take_text()
+}
