@@ -176,6 +176,11 @@ fn Floor.add_desk(edit self, word: Str, line: Int, edit desk_by_key: Map<Text, S
   desk
 }
 
+// Whether some map could have a desk of this name.
+pub fn is_desk_name(name: Str) -> Bool {
+  unicode.words(name).size == 1 and has_digit(name) and is_one_name(input.key(name).char_list())
+}
+
 // A symbol may only join the parts of a name, as in north-3 or L3.05. Any other is probably a wall
 // or an aisle that lacks its spaces, and would be lost if it were read as part of the name.
 fn is_one_name(chars: [Char]) -> Bool {

@@ -1,8 +1,10 @@
-// Reads the two files that come from a spreadsheet: the teams and the roster.
+// Reads the files that come from a spreadsheet: the teams, the roster and a saved plan.
 import csv
 import unicode
+import ./floor
 import ./input { Mistake }
 import ./office { DayCount, Overlap, Person, Team, Weekday }
+import ./saved { Entry, Saved }
 
 // `lines` has the line that each team is on.
 pub data TeamSheet { teams: List<Team>, overlaps: List<Overlap>, lines: List<Int> }
@@ -26,14 +28,7 @@ pub fn read_roster(text: Str, teams: [Team]) -> List<Person> {
   team_by_key = index_teams(teams)
   var people = List<Person>(), line_by_key = Map<Text, Int>()
   for row in read_rows(text, ["name", "team", "needs"]) {
-    name = input.read_name(row.cell("name"), "person's name", row.line)
-
-    // One person on two rows would be given two desks.
-    if line_by_key.get(input.key(name)) is some(first) {
-      fail row.mistake("{name} is also on line {first} (tell two people apart by an initial)")
-    }
-
-    line_by_key[input.key(name)] = row.line
+    name = read_person(row, edit line_by_key)
     team = row.find_team(row.cell("team"), team_by_key)
     var needs = List<Text>()
     for item in row.items("needs") {
@@ -44,6 +39,47 @@ pub fn read_roster(text: Str, teams: [Team]) -> List<Person> {
   }
 
   people
+}
+
+// Its people, teams and desks needn't exist any more, so it's read without the other files.
+pub fn read_saved(text: Str) -> Saved {
+  var entries = Map<Text, Entry>(), line_by_key = Map<Text, Int>()
+  var line_by_desk = Map<(Weekday, Text), Int>()
+  for row in read_rows(text, ["name", "team", "Mon", "Tue", "Wed", "Thu", "Fri"]) {
+    name = read_person(row, edit line_by_key)
+    team = input.read_name(row.cell("team"), "team's name", row.line)
+    desks = Weekday.all.map(day => read_desk(row, day, edit line_by_desk))
+    entries[input.key(name)] = Entry { name, team, desks }
+  }
+
+  Saved { entries }
+}
+
+fn read_desk(row: Row, day: Weekday, edit line_by_desk: Map<(Weekday, Text), Int>) -> Text? {
+  cell = row.cell(day.short.lower_ascii())
+  if cell.is_empty() { return none }
+  name = input.read_name(cell, "desk's name", row.line)
+  if not floor.is_desk_name(name) {
+    fail row.mistake("\"{name}\" isn't one desk's name (leave the cell empty for a day at home)")
+  }
+
+  if line_by_desk.get((day, input.key(name))) is some(first) {
+    fail row.mistake("desk {name} is also taken on {day.title} by line {first}")
+  }
+
+  line_by_desk[(day, input.key(name))] = row.line
+  name
+}
+
+// One person on two rows would be given two desks.
+fn read_person(row: Row, edit line_by_key: Map<Text, Int>) -> Text {
+  name = input.read_name(row.cell("name"), "person's name", row.line)
+  if line_by_key.get(input.key(name)) is some(first) {
+    fail row.mistake("{name} is also on line {first} (tell two people apart by an initial)")
+  }
+
+  line_by_key[input.key(name)] = row.line
+  name
 }
 
 // A team with nobody in it means that the roster is incomplete, and its overlaps would be empty.
@@ -135,7 +171,7 @@ fn read_rows(text: Str, columns: [Str]) -> List<Row> {
     else fail Mistake { line: 1, message: "the header is missing: {columns.join(",")}" }
   keys = header.map(cell => input.key(cell))
   for column in columns {
-    if keys.count(key => key == column) != 1 {
+    if keys.count(key => key == column.lower_ascii()) != 1 {
       fail Mistake { line: header_line, message: "the header needs one column called {column}" }
     }
   }

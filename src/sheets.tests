@@ -112,3 +112,46 @@ test "a person, a team and a heading on the map may have a comma" {
   expect office.people == [Person { name: "Park, Zoë", team: 0 }]
   expect office.overlaps == [Overlap { first: 0, second: 1 }]
 }
+
+const plan_header = "name,team,Mon,Tue,Wed,Thu,Fri\n"
+
+fn saved_mistake(text: Str) -> Text {
+  _ = read_saved(text) catch e { return "{e.line}: {e.message}" }
+  "none"
+}
+
+test "a saved plan is read like the other files, and keeps its spelling" {
+  text = "\u{feff}Team,NAME,fri,Thu,Wed,Tue,Mon,note\r\nGone, ANN ,,,,a1 ,A1,x\r\n,,,,,,,\r\n"
+  expect read_saved(text).entries.keys() == ["ann"]
+  expect read_saved(text).entries["ann"]
+    == Entry { name: "ANN", team: "Gone", desks: ["A1", "a1", none, none, none] }
+  expect read_saved(plan_header).entries.is_empty()
+}
+
+test "mistakes in a saved plan" {
+  expect saved_mistake("") == "1: the header is missing: name,team,Mon,Tue,Wed,Thu,Fri"
+  expect saved_mistake("name,team,Mon,Tue,Wed,Thu") == "1: the header needs one column called Fri"
+  expect saved_mistake("{plan_header},A,A1,,,,") == "2: the person's name is missing"
+  expect saved_mistake("{plan_header}Ann,,A1,,,,") == "2: the team's name is missing"
+  expect saved_mistake("{plan_header}Ann,A,A1,,,,\n ann,B,,A2,,,")
+    == "3: ann is also on line 2 (tell two people apart by an initial)"
+  expect saved_mistake("{plan_header}Ann,A,,B9,,,\n\nBo,A,B9,b\u{200b}9,,,")
+    == "4: desk b\u{200b}9 is also taken on Tuesday by line 2"
+  expect saved_mistake("{plan_header}Ann,A,,,,,A\u{1b}1")
+    == "2: the desk's name has a control character in it"
+}
+
+test "a day's cell that couldn't be a desk's name is refused" {
+  cell = each("-", "home", ".", "~", "A1 A2", "A1\u{a0}2", "A1;A2", "A1|", "#1", "A:1")
+  expect saved_mistake("{plan_header}Ann,A,,,{cell},,")
+    == "2: \"{cell}\" isn't one desk's name (leave the cell empty for a day at home)"
+}
+
+test "a day's cell is accepted exactly if a map could have that one desk" (seed: u32) {
+  var rng = random.new(seed), cell = ""
+  parts = ["a", "É", "7", "\u{663}", "-", "_", ".", "~", "|", "/", " ", "\u{200b}", "\u{a8}"]
+  for _ in 0..rng.between(1, 4) { cell.add(parts[rng.below(parts.size)]) }
+  if cell.is_blank() { return }
+  is_desk = (floor.read(cell).rows == [[:desk(0)]]) catch _ { false }
+  expect (saved_mistake("{plan_header}Ann,A,{cell},,,,") == "none") == is_desk
+}
