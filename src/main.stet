@@ -10,7 +10,7 @@ import ./office { Office }
 import ./plan { Plan, has_no_plan }
 import ./planner
 import ./report
-import ./saved
+import ./saved { Saved }
 import ./schedule
 import ./sheets
 import ./shortage
@@ -22,6 +22,7 @@ data Options {
   floor: cli.File,   // a map of the desks, with lines such as "lamp: A1 B2" for equipment
   seed: Int = 1,     // another number gives another plan
   save: cli.File?,   // also write the plan to this CSV file
+  keep: cli.File?,   // start from a plan that was saved, and change as little as possible
 }
 
 Options is cli.Cli { teams as "TEAMS", roster as "ROSTER", floor as "FLOOR" }
@@ -60,6 +61,14 @@ fn read_office(options: Options) -> Office {
   sheet.check_staffed(people) catch e { fail mistake_in(options.teams, e) }
   map = floor.read(floor_text) catch e { fail mistake_in(options.floor, e) }
   Office { floor: map, teams: sheet.teams, people, overlaps: sheet.overlaps }
+}
+
+fn read_kept(options: Options) -> Saved? {
+  claim if fails { fails Failure { trouble: :bad_input, .. } }
+
+  file = try options.keep
+  text = read_text(file)
+  sheets.read_saved(text) catch e { fail mistake_in(file, e) }
 }
 
 // Saving over one of the three files would lose it.
@@ -105,14 +114,17 @@ fn run(options: Options) {
   // What's printed is the report of a checked plan, for the office that was read.
   claim if succeeds {
     any read_office returned office {
-      any planner.make returned outcome {
-        outcome.plan.office == office
-          and io.printed() == report.of_plan(outcome.plan, outcome.has_most_overlaps).bytes
+      any read_kept returned kept {
+        any planner.make returned outcome {
+          outcome.plan.office == office
+            and io.printed() == report.of_plan(outcome.plan, outcome.has_most_overlaps, kept).bytes
+        }
       }
     }
   }
 
   office = read_office(options)
+  kept = read_kept(options)
   if options.save is some(target) { check_is_no_input(target, options) }
   outcome = planner.make(office, options.seed) catch e {
     fail match e {
@@ -129,7 +141,7 @@ fn run(options: Options) {
     }
   }
 
-  text = report.of_plan(outcome.plan, outcome.has_most_overlaps)
+  text = report.of_plan(outcome.plan, outcome.has_most_overlaps, kept)
   io.with_stdout(add => add(text)) catch e {
     fail Failure { trouble: :output_lost, message: "the output is incomplete: {e.text()}" }
   }

@@ -264,3 +264,44 @@ test "--save doesn't overwrite one of the three files" with scenarios {
     expect read_file(file) == before
   })
 }
+
+// Returns the report of a run that keeps these rows.
+fn report_keeping(rows: Str) -> Text {
+  write_file("plan.csv", "{plan_header}{rows}")
+  ran = run_command("{arguments} --keep plan.csv")
+  expect (ran.exit_code, ran.stderr[..]) == (0, "")
+  ran.stdout
+}
+
+test "--keep lists the changes after the splits, and doesn't promise the overlaps" with scenarios {
+  with_files("A,,Mon Wed,B\nB,,Tue,", "Cy,B,lamp\nBo,A,arm", "A2 A3\nlamp: A2\narm: A3", () => {
+    sections = """
+      MISSED OVERLAPS: 1 of 1
+      A and B: the days that they asked for have none in common
+      Saved days came first, so a run without --keep might miss fewer.
+
+      SPLIT TEAMS: 0
+
+      CHANGES: 3
+      Bo: Mon a2 to A3, Tue A2 to home, Wed home to A3
+      Cy: new
+      Di: left
+
+      THE DESKS
+      """
+    expect report_keeping("Di,A,A3,,,,\nBO,A,a2,A2,,,").contains(sections)
+  })
+}
+
+test "a mistake in the kept plan is reported with its file and line" with scenarios {
+  with_files("Design,1,,", "Ann,Design,\nBo,Design,", "A1 A2", () => {
+    expect run_command("{arguments} --keep plan.csv")
+      == CommandResult { exit_code: 2, stderr: "desks: plan.csv: no such file or folder\n" }
+
+    write_file("plan.csv", "{plan_header}Ann,Design,A1,,,,\nBo,Design,a1,,,,\n")
+    expect run_command("{arguments} --keep plan.csv") == CommandResult {
+      exit_code: 2,
+      stderr: "desks: plan.csv, line 3: desk a1 is also taken on Monday by line 2\n",
+    }
+  })
+}

@@ -28,6 +28,9 @@ pub fn Office.headcount(self, team: Int) -> Int { @people.count(person => person
 
 // Everyone, team by team, and in the roster's order within each.
 pub fn Office.people_by_team(self) -> List<Size> {
+  claim result.all_distinct(person => person) and every person in result { person < @people.size }
+  claim every person in 0..@people.size { result.any(other => other == person) }
+
   List.filled_by(@people.size, person => Size(person)).sorted_by(person => @people[person].team)
 }
 

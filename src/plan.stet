@@ -73,8 +73,18 @@ pub spec fn no_plan_misses_fewer(office: Office, week: [List<Weekday>]) -> Bool 
 
 // Returns none if that's a day at home.
 pub fn Plan.desk_name(self, person: Size, day: Weekday) -> Text? {
+  claim @puts_at(person, day, result)
+
   seat = try @seating[Int(day)].first_where(seat => seat.person == person)
   @office.floor.desks[seat.desk].name
+}
+
+// The person's only desk on that day has this name. With none, they have no desk.
+pub spec fn Plan.puts_at(self, person: Int, day: Weekday, name: Text?) -> Bool {
+  seats = @seating[Int(day)]
+  (name is not none) == seats.any(seat => seat.person == person) and every seat in seats {
+    if seat.person == person { name == @office.floor.desks[seat.desk].name }
+  }
 }
 
 // The desks that a team's people have on a day.

@@ -1,21 +1,24 @@
 // Puts a plan, or the reason why there's none, into words.
 import unicode
 import ./capacity { Limit }
+import ./changes { Change }
 import ./maps
 import ./office { Office, Overlap, Weekday }
 import ./plan { Plan }
+import ./saved { Saved }
 import ./shortage { Shortage }
 
 // What couldn't be arranged comes straight after the week, where it won't be overlooked.
-pub fn of_plan(plan: Plan, has_most_overlaps: Bool) -> Text {
+pub fn of_plan(plan: Plan, has_most_overlaps: Bool, kept: Saved? = none) -> Text {
   tags = maps.tags_for(plan.office.teams)
   var sections: List<Text> = [
     week_section(plan, tags),
-    overlap_section(plan, has_most_overlaps),
+    overlap_section(plan, overlap_verdict(has_most_overlaps, is_kept: kept is not none)),
     split_section(plan),
-    "THE DESKS\n{maps.of_desks(plan.office.floor)}",
   ]
 
+  if kept is some(saved) { sections.push(change_section(plan, saved)) }
+  sections.push("THE DESKS\n{maps.of_desks(plan.office.floor)}")
   for day in Weekday.all { sections.push(day_section(plan, day, tags)) }
   sections.push(seat_section(plan))
   sections.join("\n")
@@ -33,7 +36,7 @@ fn week_section(plan: Plan, tags: [Text]) -> Text {
   "THE WEEK\n{unicode.format_table(rows, alignments)}"
 }
 
-fn overlap_section(plan: Plan, has_most_overlaps: Bool) -> Text {
+fn overlap_section(plan: Plan, verdict: Str) -> Text {
   missed = plan.missed_overlaps()
   var text = "MISSED OVERLAPS: {missed.size} of {plan.office.overlaps.size}\n"
   if missed.is_empty() { return text }
@@ -44,12 +47,13 @@ fn overlap_section(plan: Plan, has_most_overlaps: Bool) -> Text {
     text.add("{teams[overlap.first].name} and {teams[overlap.second].name}: {reason}\n")
   }
 
-  text
-    + if has_most_overlaps {
-      "No other week misses fewer.\n"
-    } else {
-      "There were too many weeks to try them all, so another --seed might miss fewer.\n"
-    }
+  "{text}{verdict}\n"
+}
+
+table overlap_verdict(has_most_overlaps: Bool, is_kept: Bool) -> Str {
+  _     | true  => "Saved days came first, so a run without --keep might miss fewer."
+  true  | false => "No other week misses fewer."
+  false | false => "There were too many weeks to try them all, so another --seed might miss fewer."
 }
 
 fn why_missed(office: Office, overlap: Overlap) -> Str {
@@ -73,6 +77,22 @@ fn split_section(plan: Plan) -> Text {
   }
 
   text
+}
+
+fn change_section(plan: Plan, saved: Saved) -> Text {
+  var lines = changes.notices(plan, saved).map(notice => {
+    "{plan.office.people[notice.person].name}: {of_change(notice.change)}\n"
+  })
+
+  for name in changes.leavers(plan.office, saved) { lines.push("{name}: left\n") }
+  "CHANGES: {lines.size}\n{lines.join("")}"
+}
+
+fn of_change(change: Change) -> Text {
+  :shifted(shifts) = change else return "new"
+  shifts
+    .map(shift => "{shift.day.short} {shift.before else "home"} to {shift.after else "home"}")
+    .join(", ")
 }
 
 fn day_section(plan: Plan, day: Weekday, tags: [Text]) -> Text {

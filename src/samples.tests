@@ -4,6 +4,7 @@ import ./floor
 import ./office { Office, Overlap, Person, Team, Weekday }
 import ./patches
 import ./plan { Plan, Seat }
+import ./saved { Saved }
 import ./sheets
 
 // Takes the rows of the two CSV files, without their headers.
@@ -12,6 +13,8 @@ pub fn office_of(teams: Str, roster: Str, map: Str) -> Office {
   people = sheets.read_roster("name,team,needs\n{roster}", sheet.teams)
   Office { floor: floor.read(map), teams: sheet.teams, people, overlaps: sheet.overlaps }
 }
+
+pub fn saved_of(rows: Str) -> Saved { sheets.read_saved("name,team,Mon,Tue,Wed,Thu,Fri\n{rows}") }
 
 // Up to four teams and six desks, which is few enough to try every plan. Desks are scarce, so many
 // of these offices have no plan, and many others can't have all of their overlaps.
