@@ -87,6 +87,70 @@ pub fn fewest_splits(office: Office, people: [Size], seats: [Seat]) -> Int? {
   fewest.min()
 }
 
+// A saved plan that has drifted from the office. Some people are new, gone or in other teams, some
+// desks are gone, and the days and desks that are left were chosen with no care for the rules.
+pub fn stale_plan(office: Office, seed: u32) -> Saved {
+  var rng = random.stream(seed, 1), rows = ""
+  drift = [0.0, 0.1, 0.4][rng.below(3)]
+  week = office.teams.map(team => rng.sample(Weekday.all, team.day_count))
+  var people = office.people.filter(_ => not rng.chance(drift))
+  if rng.chance(drift) { people.push(Person { name: "Leaver", team: 0 }) }
+
+  names = office.floor.desks.map(desk => desk.name)
+  var free = Weekday.all.map(_ => rng.sample(names, names.size))
+  for at, person in people {
+    team = if rng.chance(drift) { rng.below(office.teams.size) } else { person.team }
+    rows.add("{person.name},{office.teams[team].name}")
+    for day in Weekday.all {
+      rows.add(",")
+      if week[team].has(day) == rng.chance(drift / 4.0) { continue }
+      rows.add(
+        if rng.chance(drift / 2.0) { "gone{at}" } else { free[Int(day)].pop() else "gone{at}" }
+      )
+    }
+
+    rows.add("\n")
+  }
+
+  saved_of(rows)
+}
+
+// The model only knows names that are spelled alike in both files.
+pub fn saved_desk(saved: Saved, person: Person, day: Weekday) -> Text? {
+  for _, entry in saved.entries {
+    if entry.name == person.name { return entry.desks[Int(day)] }
+  }
+
+  none
+}
+
+// A day's splits and moves.
+pub fn seating_score(office: Office, saved: Saved, day: Weekday, seats: [Seat]) -> (Int, Int) {
+  moves = seats.count(seat => {
+    saved_desk(saved, office.people[seat.person], day) is some(name)
+      and name != office.floor.desks[seat.desk].name
+  })
+
+  (patch_counts(office, seats).count(count => count > 1), moves)
+}
+
+// Like `fewest_splits`, but it returns the least `seating_score`.
+pub fn best_seating(
+  office: Office,
+  saved: Saved,
+  day: Weekday,
+  people: [Size],
+  seats: [Seat],
+) -> (Int, Int)? {
+  person = people.first() else return seating_score(office, saved, day, seats)
+  List
+    .filled_by(office.floor.desks.size, desk => Seat { person, desk: Size(desk) })
+    .filter(seat => seats.all(other => other.desk != seat.desk))
+    .filter(seat => office.people[person].is_suited_by(office.floor.desks[seat.desk]))
+    .filter_map(seat => best_seating(office, saved, day, people[1..], seats + [seat]))
+    .min()
+}
+
 // Teams of these sizes that are in on `day_count` days, and one row of desks.
 pub fn plain_office(sizes: [Int], day_count: Int, desk_count: Size) -> Office {
   var teams = "", roster = ""

@@ -1,0 +1,88 @@
+// What a saved plan means for today's office: who is used to which days and desks.
+import ./draft { Days }
+import ./input
+import ./office { Office, Weekday }
+import ./plan { Seat }
+import ./saved { Saved }
+
+// One weekday of the saved plan. `SavedDay {}` is one on which nobody was in.
+pub data SavedDay {
+  // Everyone on the roster who was in, with their desk. It's none if that's gone or doesn't suit.
+  desks: Map<Size, Size?> = Map(),
+  headcounts: Map<Size, Int> = Map(),  // How many of those people are in each of today's teams.
+  stranded: Map<Size, Int> = Map(),    // How many in each team can't have their desks back.
+  is_intact: Bool = false,             // Nobody has left, changed teams or lost their desk.
+}
+
+// `Routine {}` is for a run with no saved plan.
+pub data Routine { days: List<SavedDay> = List.filled(5, SavedDay {}) } where days.size == 5
+
+pub fn Routine.of(office: Office, saved: Saved) -> Routine {
+  Routine { days: Weekday.all.map(day => saved_day(office, saved, day)) }
+}
+
+fn saved_day(office: Office, saved: Saved, day: Weekday) -> SavedDay {
+  desks = office.floor.desks
+  keys = desks.map(desk => input.key(desk.name))
+  var found = SavedDay {}, unaffected = 0
+  for index, person in office.people {
+    entry = saved.entries.get(input.key(person.name)) else continue
+    name = entry.desks[Int(day)] else continue
+    var desk: Size? = keys.find(input.key(name))
+    if desk is some(at) and not person.is_suited_by(desks[at]) { desk = none }
+
+    found.desks[index] = desk
+    found.headcounts.increment(person.team)
+    if desk is none {
+      found.stranded.increment(person.team)
+    } else if input.key(entry.team) == input.key(office.teams[person.team].name) {
+      unaffected += 1
+    }
+  }
+
+  found.is_intact =
+    unaffected == saved.entries.count((_, entry) => entry.desks[Int(day)] is not none)
+  found
+}
+
+// Nobody has a day or a desk to lose.
+pub fn Routine.is_blank(self) -> Bool { @days.all(day => day.desks.is_empty()) }
+
+// The saved days that a team's people lose if it's in on `days`.
+pub fn Routine.lost_by(self, team: Size, days: Days) -> Int {
+  var lost = 0
+  for day in 0..5 {
+    if not days[day] { lost += @days[day].headcounts.get(team) else 0 }
+  }
+
+  lost
+}
+
+// Returns none unless the person has a saved desk that they could still use.
+pub fn SavedDay.desk_of(self, person: Size) -> Size? { try @desks.get(person) }
+
+pub fn SavedDay.is_move(self, seat: Seat) -> Bool {
+  @desks.get(seat.person) is some(desk) and desk != seat.desk
+}
+
+// The moves that any seating of these teams has.
+pub fn SavedDay.forced_moves(self, teams: [Size]) -> Int {
+  teams.sum(team => @stranded.get(team) else 0)
+}
+
+// The people in `teams` who could have their desks back, at those desks.
+pub fn SavedDay.seats_for(self, office: Office, teams: [Size]) -> List<Seat> {
+  @desks.filter_map((person, desk) => {
+    if teams.has(office.people[person].team) { Seat { person, desk: try desk } } else { none }
+  })
+}
+
+// If these teams make it just the day that was saved, it has to be seated as it was.
+pub fn SavedDay.is_repeated_by(self, office: Office, teams: [Size]) -> Bool {
+  if not @is_intact { return false }
+  for index, person in office.people {
+    if @desks.has(index) != teams.has(person.team) { return false }
+  }
+
+  true
+}
