@@ -7,32 +7,51 @@ import ./office { Office, Person }
 import ./plan { Seat }
 
 // The teams have to be ones that can all be seated. Everyone gets a desk that suits them, even if
-// that's outside their team's patch.
-pub fn seat(office: Office, distances: Distances, teams: [Size], edit rng: Rng) -> List<Seat> {
+// that's outside their team's patch. The patches grow out from the `kept` seats, whose people stay
+// in them unless someone else needs their desks.
+pub fn seat(
+  office: Office,
+  distances: Distances,
+  teams: [Size],
+  edit rng: Rng,
+  kept: [Seat] = [],
+) -> List<Seat> {
   var is_free = List.filled(office.floor.desks.size, true)
   var patches = List.filled(office.teams.size, List<Size>()), order = copy teams
-  rng.shuffle(edit order)
-  for team in order {
-    members = office.people.filter(person => person.team == team)
-    patches[team] = grow(office, distances, members, edit is_free, edit rng)
+  var kept_desks = List<Size?>.filled(office.people.size, none)
+  for seat in kept {
+    is_free[seat.desk] = false
+    patches[office.people[seat.person].team].push(seat.desk)
+    kept_desks[seat.person] = seat.desk
   }
 
-  assign(office, distances, teams, patches)
+  rng.shuffle(edit order)
+  for team in order {
+    var members = List<Person>()
+    for index, person in office.people {
+      if person.team == team and kept_desks[index] is none { members.push(person) }
+    }
+
+    grow(office, distances, members, edit patches[team], edit is_free, edit rng)
+  }
+
+  assign(office, distances, teams, patches, kept_desks)
 }
 
-// Takes a free desk for each member, starting with those who need equipment.
+// Adds a free desk to the patch for each member, starting with those who need equipment.
 fn grow(
   office: Office,
   distances: Distances,
   members: [Person],
+  edit patch: List<Size>,
   edit is_free: List<Bool>,
   edit rng: Rng,
-) -> List<Size> {
+) {
   desks = office.floor.desks
-  var patch = List<Size>(), unserved = members.filter(person => not person.needs.is_empty())
+  var unserved = members.filter(person => not person.needs.is_empty())
   var candidates = List.filled_by(desks.size, desk => Size(desk)).filter(desk => is_free[desk])
   rng.shuffle(edit candidates)  // This breaks ties differently in each attempt.
-  if area_for(office.floor, members, candidates) is some(area) {
+  if patch.is_empty() and area_for(office.floor, members, candidates) is some(area) {
     candidates.retain(desk => area.has(desk))
   }
 
@@ -54,8 +73,6 @@ fn grow(
       _ = unserved.remove(served)
     }
   }
-
-  patch
 }
 
 // Of the connected areas of `free` desks that could hold the whole team, returns the one that
@@ -84,6 +101,7 @@ fn assign(
   distances: Distances,
   teams: [Size],
   patches: [List<Size>],
+  kept_desks: [Size?],
 ) -> List<Seat> {
   desks = office.floor.desks
   var people = List<Size>(), costs = List<u32>()
@@ -93,9 +111,10 @@ fn assign(
     for at, desk in desks {
       distance = patches[person.team].map(other => distances.between(at, other)).min()
         else panic("a team's patch has a desk for each of its people")
+      cost = distance + if kept_desks[index] is some(kept) and kept != at { desks.size } else { 0 }
 
       // No number of long walks adds up to the cost of one unsuitable desk.
-      costs.push(if person.is_suited_by(desk) { u32(distance) } else { u32.max_value() })
+      costs.push(if person.is_suited_by(desk) { u32(cost) } else { u32.max_value() })
     }
   }
 

@@ -5,10 +5,13 @@ import random { Rng }
 import ./distances { Distances }
 import ./office { Office }
 import ./plan { Seat }
+import ./routine { SavedDay }
 
-// How well teams sit together. Less is better, and the earlier fields matter most.
+// How well teams sit together, and how many people have left their saved desks. Less is better, and
+// the earlier fields matter most.
 pub data Scatter {
   splits: Int = 0,
+  moves: Int = 0,
   extra_patches: Int = 0,
   gaps: Int = 0,    // How many more desks it would take to join each team's patches.
   spread: Int = 0,  // The distances between teammates, in tenths of a step for each person.
@@ -17,6 +20,16 @@ pub data Scatter {
 pub Scatter is Ordered
 
 pub data Seating { seats: List<Seat>, scatter: Scatter }
+
+// What the search pays for each part of a Scatter. Unlike the order of Scatters, a price rewards
+// each step that brings two patches closer.
+pub data Prices {
+  split: F64 = 100.0,
+  move: F64 = 100.0,
+  extra_patch: F64 = 30.0,
+  gap: F64 = 60.0,
+  spread: F64 = 1.0,
+}
 
 pub const full_effort = 40_000_000
 
@@ -31,8 +44,10 @@ pub fn improve(
   seats: [Seat],
   effort: Int,
   edit rng: Rng,
+  saved: SavedDay = SavedDay {},
+  prices: Prices = Prices {},
 ) -> Seating {
-  var room = Room(office, distances, seats)
+  var room = Room(office, distances, seats, saved)
   var best = Seating { seats: copy seats, scatter: room.total }
   if seats.is_empty() { return best }
 
@@ -43,21 +58,31 @@ pub fn improve(
   var temperature = hottest
   for _ in 0..steps {
     temperature *= cooling
-    seat = rng.below(seats.size)
+    seat = room.draw_seat(edit rng)
     desk = room.propose(seat, edit rng) else continue
-    room.try_move(seat, desk, tolerance: -temperature * (1.0 - rng.float()).ln())
+    room.try_move(seat, desk, prices, tolerance: -temperature * (1.0 - rng.float()).ln())
     if room.total < best.scatter { best = Seating { seats: room.seats, scatter: room.total } }
   }
 
   best
 }
 
-// Unlike the order of Scatters, this rewards each step that brings two patches closer.
-fn Scatter.cost(self) -> Int { 100 * @splits + 30 * @extra_patches + 60 * @gaps + @spread }
+pub fn assess(office: Office, distances: Distances, seats: [Seat], saved: SavedDay) -> Seating {
+  Seating { seats: copy seats, scatter: Room(office, distances, seats, saved).total }
+}
+
+fn Scatter.cost(self, prices: Prices) -> F64 {
+  prices.split * F64(@splits)
+    + prices.move * F64(@moves)
+    + prices.extra_patch * F64(@extra_patches)
+    + prices.gap * F64(@gaps)
+    + prices.spread * F64(@spread)
+}
 
 fn Scatter.plus(self, other: Scatter, times: Int = 1) -> Scatter {
   Scatter {
     splits: @splits + times * other.splits,
+    moves: @moves + times * other.moves,
     extra_patches: @extra_patches + times * other.extra_patches,
     gaps: @gaps + times * other.gaps,
     spread: @spread + times * other.spread,
@@ -71,13 +96,15 @@ type Room {
   seats: List<Seat>,
   occupants: List<Size?>,      // by desk
   suitable: List<List<Size>>,  // by seat
-  members: List<List<Size>>,   // by team
-  scatters: List<Scatter>,     // by team
-  total: Scatter = Scatter {},
+  saved_desks: List<Size?>,    // by seat
+  has_saved_desks: Bool,
+  members: List<List<Size>>,  // by team
+  scatters: List<Scatter>,    // by team, without the moves
+  total: Scatter,
   unjoined: List<(Size, Int)> = [],  // `measure` keeps its list here, to avoid allocating.
 }
 
-fn Room.new(office: Office, distances: Distances, seats: [Seat]) -> Room {
+fn Room.new(office: Office, distances: Distances, seats: [Seat], saved: SavedDay) -> Room {
   desks = office.floor.desks
   all_desks = List.filled_by(desks.size, desk => Size(desk))
   var room = Room {
@@ -88,8 +115,11 @@ fn Room.new(office: Office, distances: Distances, seats: [Seat]) -> Room {
     suitable: seats.map(seat => {
       all_desks.filter(desk => office.people[seat.person].is_suited_by(desks[desk]))
     }),
+    saved_desks: seats.map(seat => saved.desk_of(seat.person)),
+    has_saved_desks: seats.any(seat => saved.desk_of(seat.person) is not none),
     members: List.filled(office.teams.size, List<Size>()),
     scatters: [],
+    total: Scatter { moves: seats.count(seat => saved.is_move(seat)) },
   }
 
   for index, seat in seats {
@@ -116,9 +146,25 @@ fn Room.suits(self, seat: Size, desk: Size) -> Bool {
   @office.people[@seats[seat].person].is_suited_by(@office.floor.desks[desk])
 }
 
+// Where most people are at their saved desks, it's the few others who have somewhere to go.
+fn Room.draw_seat(self, edit rng: Rng) -> Size {
+  var seat = rng.below(@seats.size)
+  if not @has_saved_desks { return seat }
+  for _ in 0..30 {
+    if @saved_desks[seat] != @seats[seat].desk { break }
+    seat = rng.below(@seats.size)
+  }
+
+  seat
+}
+
 // Usually a desk beside a teammate. Otherwise any that suits, which is how someone gets from one
-// piece of equipment to another.
+// piece of equipment to another. Someone who has moved often tries to go back.
 fn Room.propose(self, seat: Size, edit rng: Rng) -> Size? {
+  if @saved_desks[seat] is some(desk) and desk != @seats[seat].desk and rng.chance(0.25) {
+    return desk
+  }
+
   choices = @suitable[seat]
   is_choosy = choices.size < @occupants.size
   if rng.below(if is_choosy { 2 } else { 20 }) == 0 { return rng.choice(choices) }
@@ -128,27 +174,39 @@ fn Room.propose(self, seat: Size, edit rng: Rng) -> Size? {
 
 // Moves someone to `desk`, and its occupant to theirs, unless that would cost either of them their
 // equipment, or raise the cost by more than `tolerance`.
-fn Room.try_move(edit self, seat: Size, desk: Size, tolerance: F64) {
+fn Room.try_move(edit self, seat: Size, desk: Size, prices: Prices, tolerance: F64) {
   origin = @seats[seat].desk
   occupant = @occupants[desk]
   if not @suits(seat, desk) or (occupant is some(other) and not @suits(other, origin)) { return }
 
   team = @team_of(seat)
   other_team = occupant.map(other => @team_of(other))
+  var change = Scatter { moves: @added_moves(seat, origin, desk) }
+  if occupant is some(other) { change.moves += @added_moves(other, desk, origin) }
   @swap_desks(origin, desk)
-  if other_team == team { return }
-
-  ours = @measure(team)
-  var total = @total.plus(ours).plus(@scatters[team], times: -1), theirs = Scatter {}
-  if other_team is some(other) {
-    theirs = @measure(other)
-    total = total.plus(theirs).plus(@scatters[other], times: -1)
+  if other_team == team {
+    if prices.move * F64(change.moves) > tolerance { return @swap_desks(origin, desk) }
+    @total.moves += change.moves
+    return
   }
 
-  if F64(total.cost() - @total.cost()) > tolerance { return @swap_desks(origin, desk) }
-  @total = total
+  ours = @measure(team)
+  change = change.plus(ours).plus(@scatters[team], times: -1)
+  var theirs = Scatter {}
+  if other_team is some(other) {
+    theirs = @measure(other)
+    change = change.plus(theirs).plus(@scatters[other], times: -1)
+  }
+
+  if change.cost(prices) > tolerance { return @swap_desks(origin, desk) }
+  @total = @total.plus(change)
   @scatters[team] = ours
   if other_team is some(other) { @scatters[other] = theirs }
+}
+
+fn Room.added_moves(self, seat: Size, from: Size, to: Size) -> Int {
+  desk = @saved_desks[seat] else return 0
+  Int(desk == from) - Int(desk == to)
 }
 
 fn Room.swap_desks(edit self, a: Size, b: Size) {

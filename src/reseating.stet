@@ -1,0 +1,123 @@
+// Seats a day that has a saved plan: with the fewest splits, and then with the fewest moves.
+import random { Rng }
+import ./distances { Distances }
+import ./growing
+import ./office { Office }
+import ./patches
+import ./plan { Seat }
+import ./regrouping { Prices, Seating }
+import ./routine { SavedDay }
+import ./small_floor
+
+// `effort` is the work that it took, in the units of `regrouping.improve`.
+pub data Outcome { seating: Seating, effort: Int }
+
+const least_effort = 1_000_000
+
+// Once teams have been joined up, this brings back whoever needn't have moved for that.
+const returning = Prices { split: 1000.0, extra_patch: 0.0, gap: 0.0, spread: 0.05, move: 100.0 }
+
+// The teams have to be ones that can all be seated. It stops after about `max_effort`, or as soon
+// as it has no more than `hoped_splits`, and has moved only those who have to move.
+pub fn seat(
+  office: Office,
+  distances: Distances,
+  saved: SavedDay,
+  teams: [Size],
+  hoped_splits: Int,
+  max_effort: Int,
+  edit rng: Rng,
+) -> Outcome {
+  seats = certain_seats(office, saved, teams)
+    else return search(office, distances, saved, teams, hoped_splits, max_effort, edit rng)
+  Outcome { seating: regrouping.assess(office, distances, seats, saved), effort: least_effort }
+}
+
+// Returns none if it takes a search that may not find the best seats.
+fn certain_seats(office: Office, saved: SavedDay, teams: [Size]) -> List<Seat>? {
+  if saved.is_repeated_by(office, teams) { return saved.seats_for(office, teams) }
+  if office.floor.desks.size > small_floor.max_desks { return none }
+  small_floor.seat(office, saved, teams)
+}
+
+// Each attempt lets some teams leave their saved desks, joins up the teams that are split, and then
+// brings people back. Many brief attempts suit a small change, so the long ones come later.
+fn search(
+  office: Office,
+  distances: Distances,
+  saved: SavedDay,
+  teams: [Size],
+  hoped_splits: Int,
+  max_effort: Int,
+  edit rng: Rng,
+) -> Outcome {
+  kept = saved.seats_for(office, teams)
+  first = growing.seat(office, distances, teams, edit rng, kept)
+  split_teams = teams.filter(team => is_split(office, first, team))
+  growing_effort = 50 * first.size * office.floor.desks.size
+  ideal = (hoped_splits, saved.forced_moves(teams))
+  var best = regrouping.assess(office, distances, first, saved)
+  var spent = growing_effort, effort = least_effort
+  while (best.scatter.splits, best.scatter.moves) > ideal and spent < max_effort {
+    prices = joining(edit rng)
+    joined = if rng.chance(0.25) {
+      regrouping.improve(office, distances, best.seats, effort, edit rng, saved, prices)
+    } else {
+      // Only a split is worth uprooting more people than the best seating moves.
+      most = if best.scatter.splits > hoped_splits { first.size } else { best.scatter.moves }
+      uprooted = draw_teams(office, teams, split_teams, rng.between(0, most), edit rng)
+      staying = kept.filter(seat => not uprooted.has(office.people[seat.person].team))
+      grown = growing.seat(office, distances, teams, edit rng, staying)
+      pull = SavedDay { desks: Map.of(staying, seat => (seat.person, some(seat.desk))) }
+      regrouping.improve(office, distances, grown, effort, edit rng, pull, prices)
+    }
+
+    spent += growing_effort + effort
+    if joined.scatter.splits <= best.scatter.splits {
+      found =
+        regrouping.improve(office, distances, joined.seats, effort, edit rng, saved, returning)
+      if found.scatter < best.scatter { best = found }
+      spent += effort
+    }
+
+    effort += effort / 8
+  }
+
+  Outcome { seating: best, effort: spent }
+}
+
+fn is_split(office: Office, seats: [Seat], team: Size) -> Bool {
+  desks = seats.filter(seat => office.people[seat.person].team == team).map(seat => seat.desk)
+  patches.find(office.floor, desks).size > 1
+}
+
+// Some of the teams, with no more than `headcount` people. The `likely` ones often come first.
+fn draw_teams(
+  office: Office,
+  teams: [Size],
+  likely: [Size],
+  headcount: Int,
+  edit rng: Rng,
+) -> List<Size> {
+  var order = rng.sample(teams, teams.size), drawn = List<Size>(), room = headcount
+  if rng.chance(0.7) { order.sort_by(team => not likely.has(team)) }
+  for team in order {
+    if office.headcount(team) > room { continue }
+    room -= office.headcount(team)
+    drawn.push(team)
+  }
+
+  drawn
+}
+
+// No one price suits every day, since joining a team may take one move or dozens.
+fn joining(edit rng: Rng) -> Prices {
+  scale = 1.0 + 2.0 * rng.float()
+  Prices {
+    split: 100.0 * scale,
+    extra_patch: 30.0 * scale,
+    gap: 60.0 * scale,
+    spread: 0.2,
+    move: 5.0 * 32.0.pow(rng.float()),
+  }
+}
