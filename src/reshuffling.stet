@@ -3,18 +3,29 @@
 import random { Rng }
 import ./draft { Days, Draft, excess_means_overfull, swapped }
 import ./proofs/problem { is_at_most, missed_of }
+import ./routine { Routine }
 
 const rounds = 8
 const hottest = 1.0  // Costs and temperatures are measured in missed overlaps.
 const coldest = 0.08
 
-// Returns the best week that it finds within the limits: the one with the fewest missed overlaps,
-// and then the most even attendance. That's never worse than `start`, if `start` fits.
+// Draws the walk toward a saved plan. Each lost day beyond the `allowance` costs `price`.
+pub data Pull { routine: Routine = Routine {}, allowance: Int = 0, price: F64 = 0.0 }
+
+// Returns the best week that it finds within the limits: the one with the fewest lost days, then
+// the fewest missed overlaps, and then the most even attendance. That's never worse than `start`,
+// if `start` fits.
 // `max_penalty` is the most that it charges for each desk that a day is short of along the way.
-pub fn improve(take start: Draft, steps: Int, edit rng: Rng, max_penalty: F64 = 5.0) -> Draft? {
+pub fn improve(
+  take start: Draft,
+  steps: Int,
+  edit rng: Rng,
+  max_penalty: F64 = 5.0,
+  pull: Pull = Pull {},
+) -> Draft? {
   spec problem = (old start).problem()
   claim if result is some(best) { best.solves(problem) }
-  claim if (old start).solves(problem) {
+  claim if (old start).solves(problem) and pull.routine.is_blank() {
     result is some(best) and best.missed <= (old start).missed
   }
 
@@ -26,12 +37,12 @@ pub fn improve(take start: Draft, steps: Int, edit rng: Rng, max_penalty: F64 = 
   }
 
   proof excess_means_overfull(start)
-  var walk = Walk { draft: start, max_penalty }
+  var walk = Walk { lost: pull.routine.lost_in(start), draft: start, max_penalty, pull }
   walk.keep_if_best()
   spec at_first = walk.fewest_missed()
   for _ in 0..rounds {
-    invariant identical(walk.draft.problem(), problem)
-      and is_at_most(walk.fewest_missed(), at_first)
+    invariant identical(walk.draft.problem(), problem) and identical(walk.pull, pull)
+    invariant if pull.routine.is_blank() { is_at_most(walk.fewest_missed(), at_first) }
 
     walk.cool(steps / rounds, edit rng)
   }
@@ -48,23 +59,32 @@ fn any_days_for(draft: Draft, team: Size, edit rng: Rng) -> Days {
   rng.choice(draft.options[team]) else panic("every team has some choice of days")
 }
 
-type Best { rank: (Int, Int), choices: List<Days?> }
+type Best { rank: (Int, Int, Int), choices: List<Days?> }
 
 // The walk may overfill a day on its way to a better week, at a cost of `penalty` for each desk.
-type Walk { draft: Draft, max_penalty: F64, penalty: F64 = 0.3, best: Best? = none }
+type Walk {
+  draft: Draft,
+  pull: read Pull,
+  lost: Int,
+  max_penalty: F64,
+  penalty: F64 = 0.3,
+  best: Best? = none,
+}
   claim every choice in @draft.choices { choice is not none }
   claim if @best is some(best) {
-    @draft.problem().fits(best.choices) and best.rank.0 == missed_of(@draft.overlaps, best.choices)
+    @draft.problem().fits(best.choices) and best.rank.1 == missed_of(@draft.overlaps, best.choices)
   }
+  claim if @pull.routine.is_blank() { @lost == 0 and (@best?.rank.0 else 0) == 0 }
 
 spec fn Walk.fewest_missed(self) -> Int? {
-  if @best is some(best) { best.rank.0 } else { none }
+  if @best is some(best) { best.rank.1 } else { none }
 }
 
-// It's still on the same problem, and its best week is no worse.
+// It's still on the same problem, and with no days to lose, its best week misses no more.
 spec fn Walk.follows(self, earlier: Walk) -> Bool {
   identical(@draft.problem(), earlier.draft.problem())
-    and is_at_most(@fewest_missed(), earlier.fewest_missed())
+    and identical(@pull, earlier.pull)
+    and (not @pull.routine.is_blank() or is_at_most(@fewest_missed(), earlier.fewest_missed()))
 }
 
 fn Walk.cool(edit self, steps: Int, edit rng: Rng) {
@@ -95,11 +115,11 @@ fn Walk.step(edit self, tolerance: F64, edit rng: Rng) {
   days = any_days_for(@draft, team, edit rng)
   if days == ours { return }
 
-  @draft.place(team, days)
+  @place(team, days)
   if other != team and rng.chance(0.7) { @make_room(other, before: ours, after: days) }
   if @cost() - cost > tolerance {
-    @draft.place(other, theirs)
-    @draft.place(team, ours)
+    @place(other, theirs)
+    @place(team, ours)
   }
 }
 
@@ -113,9 +133,16 @@ fn Walk.make_room(edit self, team: Size, before: Days, after: Days) {
     for left in 0..5 {
       if not before[left] or after[left] or days[left] { continue }
       moved = swapped(days, joined, left)
-      if @draft.options[team].has(moved) { return @draft.place(team, moved) }
+      if @draft.options[team].has(moved) { return @place(team, moved) }
     }
   }
+}
+
+fn Walk.place(edit self, team: Size, days: Days) {
+  claim @follows(old self)
+
+  @lost += @pull.routine.lost_by(team, days) - @pull.routine.lost_by(team, @days_of(team))
+  @draft.place(team, days)
 }
 
 fn Walk.days_of(self, team: Size) -> Days {
@@ -127,15 +154,18 @@ fn Walk.cost(self) -> F64 {
   F64(@draft.missed)
     + @penalty * F64(@draft.excess)
     + 4.0 * F64(@draft.crowding()) / (desks * desks)
+    + @pull.price * F64(max(@lost - @pull.allowance, 0))
 }
 
 fn Walk.keep_if_best(edit self) {
   claim @follows(old self)
-  claim if @draft.excess <= 0 { is_at_most(@fewest_missed(), @draft.missed) }
+  claim if @draft.excess <= 0 and @pull.routine.is_blank() {
+    is_at_most(@fewest_missed(), @draft.missed)
+  }
 
   if @draft.excess > 0 { return }
   proof excess_means_overfull(@draft)
-  rank = (@draft.missed, @draft.crowding())
+  rank = (@lost, @draft.missed, @draft.crowding())
   if @best is some(best) and best.rank <= rank { return }
   @best = Best { rank, choices: @draft.choices }
 }

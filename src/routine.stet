@@ -1,5 +1,5 @@
 // What a saved plan means for today's office: who is used to which days and desks.
-import ./draft { Days }
+import ./draft { Days, Draft }
 import ./input
 import ./office { Office, Weekday }
 import ./plan { Seat }
@@ -9,16 +9,25 @@ import ./saved { Saved }
 pub data SavedDay {
   // Everyone on the roster who was in, with their desk. It's none if that's gone or doesn't suit.
   desks: Map<Size, Size?> = Map(),
-  headcounts: Map<Size, Int> = Map(),  // How many of those people are in each of today's teams.
-  stranded: Map<Size, Int> = Map(),    // How many in each team can't have their desks back.
-  is_intact: Bool = false,             // Nobody has left, changed teams or lost their desk.
+  stranded: Map<Size, Int> = Map(),  // How many in each team can't have their desks back.
+  is_intact: Bool = false,           // Nobody has left, changed teams or lost their desk.
 }
 
 // `Routine {}` is for a run with no saved plan.
-pub data Routine { days: List<SavedDay> = List.filled(5, SavedDay {}) } where days.size == 5
+pub data Routine {
+  days: List<SavedDay> = List.filled(5, SavedDay {}),
+  headcounts: Map<Size, [Int; 5]> = Map(),  // How many of a team's people were in on each day.
+} where days.size == 5
 
 pub fn Routine.of(office: Office, saved: Saved) -> Routine {
-  Routine { days: Weekday.all.map(day => saved_day(office, saved, day)) }
+  var routine = Routine { days: Weekday.all.map(day => saved_day(office, saved, day)) }
+  for day in 0..5 {
+    for person, _ in routine.days[day].desks {
+      routine.headcounts.get_or_insert(office.people[person].team, [0; 5])[day] += 1
+    }
+  }
+
+  routine
 }
 
 fn saved_day(office: Office, saved: Saved, day: Weekday) -> SavedDay {
@@ -32,7 +41,6 @@ fn saved_day(office: Office, saved: Saved, day: Weekday) -> SavedDay {
     if desk is some(at) and not person.is_suited_by(desks[at]) { desk = none }
 
     found.desks[index] = desk
-    found.headcounts.increment(person.team)
     if desk is none {
       found.stranded.increment(person.team)
     } else if input.key(entry.team) == input.key(office.teams[person.team].name) {
@@ -46,16 +54,47 @@ fn saved_day(office: Office, saved: Saved, day: Weekday) -> SavedDay {
 }
 
 // Nobody has a day or a desk to lose.
-pub fn Routine.is_blank(self) -> Bool { @days.all(day => day.desks.is_empty()) }
+pub fn Routine.is_blank(self) -> Bool { @headcounts.is_empty() }
 
 // The saved days that a team's people lose if it's in on `days`.
 pub fn Routine.lost_by(self, team: Size, days: Days) -> Int {
+  claim if @is_blank() { result == 0 }
+
+  headcounts = @headcounts.get(team) else return 0
   var lost = 0
   for day in 0..5 {
-    if not days[day] { lost += @days[day].headcounts.get(team) else 0 }
+    if not days[day] { lost += headcounts[day] }
   }
 
   lost
+}
+
+// The same, for all of the teams that have been placed.
+pub fn Routine.lost_in(self, week: Draft) -> Int {
+  claim if @is_blank() { result == 0 }
+
+  var lost = 0
+  for team, choice in week.choices {
+    if choice is some(days) { lost += @lost_by(team, days) }
+  }
+
+  lost
+}
+
+// The choices of days that lose the fewest, of those that a team would accept.
+pub fn Routine.nearest_options(self, office: Office, team: Size) -> List<Days> {
+  options = draft.options_for(office.teams[team])
+  fewest = options.map(days => @lost_by(team, days)).min()
+  options.filter(days => @lost_by(team, days) == fewest)
+}
+
+// The days that a team loses however many desks there are.
+pub fn Routine.fewest_lost_by(self, office: Office, team: Size) -> Int {
+  @lost_by(team, @nearest_options(office, team)[0])
+}
+
+pub fn Routine.fewest_lost(self, office: Office) -> Int {
+  List.filled_by(office.teams.size, team => @fewest_lost_by(office, team)).sum()
 }
 
 // Returns none unless the person has a saved desk that they could still use.
