@@ -12,6 +12,12 @@ pub type Days = [Bool; 5]
 
 pub const no_days: Days = [false; 5]
 
+pub fn days_from(weekdays: [Weekday]) -> Days {
+  var days = no_days
+  for day in weekdays { days[Int(day)] = true }
+  days
+}
+
 // Every choice of days that a team would accept.
 pub fn options_for(team: Team) -> List<Days> {
   claim every days: Days { result.has(days) == accepts(team, days) }

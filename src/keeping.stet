@@ -2,7 +2,7 @@
 // overlaps are missed.
 import random { Rng }
 import ./capacity { Limit }
-import ./draft { Draft, no_days }
+import ./draft { Draft }
 import ./office { Office, Overlap, Weekday }
 import ./plan { has_no_plan }
 import ./reshuffling { Pull }
@@ -85,11 +85,6 @@ fn Search.walk(edit self, start: [List<Weekday>], steps: Int) -> List<List<Weekd
 
 fn Search.draft_of(self, week: [List<Weekday>], overlaps: [Overlap]) -> Draft {
   var result = Draft(@office, @limits, overlaps)
-  for team, weekdays in week {
-    var days = no_days
-    for day in weekdays { days[Int(day)] = true }
-    result.place(team, days)
-  }
-
+  for team, days in week { result.place(team, draft.days_from(days)) }
   result
 }

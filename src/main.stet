@@ -10,6 +10,7 @@ import ./office { Office }
 import ./plan { Plan, has_no_plan }
 import ./planner
 import ./report
+import ./routine { Routine }
 import ./saved { Saved }
 import ./schedule
 import ./sheets
@@ -126,7 +127,8 @@ fn run(options: Options) {
   office = read_office(options)
   kept = read_kept(options)
   if options.save is some(target) { check_is_no_input(target, options) }
-  outcome = planner.make(office, options.seed) catch e {
+  routine = if kept is some(earlier) { Routine.of(office, earlier) } else { Routine {} }
+  outcome = planner.make(office, options.seed, routine) catch e {
     fail match e {
       shortage.Shortage(found) => {
         Failure {

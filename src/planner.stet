@@ -1,25 +1,32 @@
-// Makes a plan: first the days, and then each day's desks. If that splits a team, it tries other
-// weeks.
+// Makes a plan: first the days, and then each day's desks. If that splits a team, or there's a
+// saved plan to stay close to, it tries other weeks.
 import random { Rng }
 import ./distances { Distances }
 import ./growing
+import ./keeping
 import ./office { Office, Weekday }
 import ./plan { Plan, has_no_plan, no_plan_misses_fewer }
 import ./regrouping { Seating }
 import ./rescheduling
+import ./reseating
+import ./routine { Routine }
 import ./schedule
 import ./shortage { Shortage }
 
 // `has_most_overlaps` is true if it's certain that no other week has more of them.
 pub data Outcome { plan: Plan, has_most_overlaps: Bool }
 
-// The same office and seed always give the same plan.
-pub fn make(office: Office, seed: Int) -> Outcome {
+// The same office, seed and routine always give the same plan.
+pub fn make(office: Office, seed: Int, routine: Routine = Routine {}) -> Outcome {
   claim if fails Shortage(_) { has_no_plan(office) }
   claim if succeeds { result.plan.office == office }
   claim if succeeds and result.has_most_overlaps { no_plan_misses_fewer(office, result.plan.week) }
 
   var rng = random.new(seed)
+  if not routine.is_blank() {
+    return Outcome { plan: keep(office, routine, edit rng), has_most_overlaps: false }
+  }
+
   chosen = schedule.choose(office, edit rng)
   distances = Distances(office.floor)
   seating = Weekday.all.map(day => {
@@ -29,6 +36,30 @@ pub fn make(office: Office, seed: Int) -> Outcome {
   first = Plan.of(office, chosen.week, seating) else panic("the searches keep the rules")
   plan = rescheduling.improve(first, distances, edit rng)
   Outcome { plan, has_most_overlaps: chosen.is_best }
+}
+
+fn keep(office: Office, routine: Routine, edit rng: Rng) -> Plan {
+  claim if fails Shortage(_) { has_no_plan(office) }
+  claim if succeeds { result.office == office }
+
+  week = keeping.choose(office, routine, edit rng)
+  distances = Distances(office.floor)
+  seating = Weekday.all.map(day => {
+    (saved, teams) = (routine.days[Int(day)], schedule.teams_in(week, day))
+    reseating.seat(
+      office,
+      distances,
+      saved,
+      teams,
+      0,
+      reseating.full_effort,
+      edit rng,
+    ).seating.seats
+  })
+
+  // The week and its seats have taken longer than usual, which leaves less time for other weeks.
+  first = Plan.of(office, week, seating) else panic("the searches keep the rules")
+  rescheduling.improve(first, distances, edit rng, rescheduling.full_effort / 2, routine)
 }
 
 const max_attempts = 12

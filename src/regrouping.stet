@@ -119,7 +119,7 @@ fn Room.new(office: Office, distances: Distances, seats: [Seat], saved: SavedDay
     has_saved_desks: seats.any(seat => saved.desk_of(seat.person) is not none),
     members: List.filled(office.teams.size, List<Size>()),
     scatters: [],
-    total: Scatter { moves: seats.count(seat => saved.is_move(seat)) },
+    total: Scatter { moves: saved.moves_in(seats) },
   }
 
   for index, seat in seats {

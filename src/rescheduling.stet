@@ -1,5 +1,6 @@
-// Tries other weeks for a plan that splits a team. Seating a day takes far longer than choosing a
-// week, so this looks near the best week so far, and only seats the weeks that could beat it.
+// Tries other weeks for a plan that splits a team, or that starts from a saved one. Seating a day
+// takes far longer than choosing a week, so this looks near the best week so far, and only seats
+// the weeks that could beat it.
 import random { Rng }
 import ./capacity
 import ./distances { Distances }
@@ -7,6 +8,7 @@ import ./draft { Days, Draft }
 import ./office { Weekday }
 import ./plan { Plan, Seat, missed_count }
 import ./regrouping
+import ./routine { Routine }
 import ./schedule
 import ./trials { Trials }
 
@@ -14,69 +16,98 @@ const short_round = 2_000
 const long_round = 120_000  // These steps are enough to try every week for five teams.
 
 // How good a plan is. Less is better, and the earlier fields matter most.
-data Rank { missed: Int, splits: Int, crowding: Int }
+data Rank { lost: Int, missed: Int, splits: Int, moves: Int, crowding: Int }
 
 Rank is Ordered
 
-fn rank_of(plan: Plan) -> Rank {
-  claim (result.missed, result.splits, result.crowding) == faults_of(plan)
+fn rank_of(plan: Plan, routine: Routine) -> Rank {
+  claim result.describes(plan, routine)
 
   Rank {
+    lost: routine.lost_days(plan),
     missed: plan.missed_overlaps().size,
     splits: Weekday.all.sum(day => plan.splits_on(day).size),
+    moves: routine.moves(plan),
     crowding: plan.seating.sum(seats => seats.size * seats.size),
   }
 }
 
-// Missed overlaps come first, then the splits that the report lists, and then uneven attendance.
-spec fn faults_of(plan: Plan) -> (Int, Int, Int) {
+spec fn Rank.describes(self, plan: Plan, routine: Routine) -> Bool {
+  (@lost, @missed, @splits, @moves, @crowding) == faults_of(plan, routine)
+}
+
+// Lost days come first, then missed overlaps, the splits that the report lists, moves, and last
+// uneven attendance. With no saved plan, there are no lost days or moves.
+spec fn faults_of(plan: Plan, routine: Routine) -> (Int, Int, Int, Int, Int) {
   splits = Weekday.all.sum(day => plan.splits_on(day).size)
   squares = plan.seating.sum(seats => seats.size * seats.size)
-  (missed_count(plan.office.overlaps, plan.week), splits, squares)
+  missed = missed_count(plan.office.overlaps, plan.week)
+  (routine.lost_days(plan), missed, splits, routine.moves(plan), squares)
 }
 
-spec fn is_no_worse(plan: Plan, earlier: Plan) -> Bool {
-  identical(plan.office, earlier.office) and faults_of(plan) <= faults_of(earlier)
+spec fn is_no_worse(plan: Plan, earlier: Plan, routine: Routine) -> Bool {
+  identical(plan.office, earlier.office) and faults_of(plan, routine) <= faults_of(earlier, routine)
 }
 
-// Returns the best plan that it finds. `max_effort` is in the units of `regrouping.improve`, and
-// the default comes to about five seconds.
+// This is in the units of `regrouping.improve`, and comes to about five seconds.
+pub const full_effort = 3_000_000_000
+
+// Returns the best plan that it finds.
 pub fn improve(
   first: Plan,
   distances: Distances,
   edit rng: Rng,
-  max_effort: Int = 3_000_000_000,
+  max_effort: Int = full_effort,
+  routine: Routine = Routine {},
 ) -> Plan {
-  claim is_no_worse(result, first)
-  claim if Weekday.all.all(day => first.splits_on(day).is_empty()) { result == first }
+  claim is_no_worse(result, first, routine)
+  claim if routine.is_blank() and Weekday.all.all(day => first.splits_on(day).is_empty()) {
+    result == first
+  }
 
-  rank = rank_of(first)
-  if rank.splits == 0 { return first }
+  rank = rank_of(first, routine)
+  if routine.is_blank() and rank.splits == 0 { return first }
 
   office = first.office
   blank = Draft(office, capacity.basic_limits(office), office.overlaps)
-  var search = Search { best: first, rank, trials: Trials(first, distances, edit rng) }
+  trials = Trials(first, distances, routine, edit rng)
+  fewest_lost = List.filled_by(office.teams.size, team => routine.fewest_lost_by(office, team))
+  var search = Search { routine, fewest_lost, best: first, rank, trials }
   while search.effort + search.trials.effort < max_effort and not search.is_satisfied(rank) {
     // Most rounds are short, since one that starts badly spends all of its steps at a dead end.
     steps_left = if rng.chance(0.05) { long_round } else { short_round }
     var round = Round { draft: blank, turns: draw_turns(search.best, blank, edit rng), steps_left }
-    if search.find_promising(edit round, 0) {
+    if search.find_promising(edit round, 0, fewest_lost.sum()) {
       search.try_week(round.draft, edit rng)
     } else if round.steps_left > 0 {
       break  // It has looked at every week.
     }
   }
 
-  if search.rank < rank { search.round_off_patches(distances, edit rng) }
+  if search.rank < rank or not routine.is_blank() { search.round_off_patches(distances, edit rng) }
   search.best
 }
 
-type Search { best: Plan, rank: Rank, trials: Trials, effort: Int = 0 }
-  claim (@rank.missed, @rank.splits, @rank.crowding) == faults_of(@best)
+type Search {
+  routine: read Routine,
+  fewest_lost: List<Int>,  // by team
+  best: Plan,
+  rank: Rank,
+  trials: Trials,
+  effort: Int = 0,
+}
+  claim @rank.describes(@best, @routine)
 
-// No week avoids the splits that are left, and none was found that's more even than the first.
+spec fn Search.follows(self, earlier: Search) -> Bool {
+  identical(@routine, earlier.routine) and is_no_worse(@best, earlier.best, @routine)
+}
+
+// No week avoids the splits that are left, and none was found that's more even than the first. With
+// a saved plan, there may always be more to gain.
 fn Search.is_satisfied(self, first: Rank) -> Bool {
-  @rank.splits <= @trials.unavoidable_splits and @rank.crowding <= first.crowding
+  @routine.is_blank()
+    and @rank.splits <= @trials.unavoidable_splits
+    and @rank.crowding <= first.crowding
 }
 
 // One look for a week that's worth seating. It places the teams in the order of `turns`.
@@ -104,20 +135,26 @@ fn draw_turns(plan: Plan, blank: Draft, edit rng: Rng) -> List<Turn> {
   turns.sorted_by(turn => turn.options.size > 1)
 }
 
-// Places the teams from `depth` on. Returns true as soon as the draft is a promising week.
-fn Search.find_promising(edit self, edit round: Round, depth: Size) -> Bool {
-  claim identical(@best, old @best)
+// Places the teams from `depth` on. Returns true as soon as the draft is a promising week. `lost`
+// is the fewest days that a week can lose, with the teams that are placed already.
+fn Search.find_promising(edit self, edit round: Round, depth: Size, lost: Int) -> Bool {
+  claim identical(@best, old @best) and identical(@routine, old @routine)
 
-  if round.draft.excess > 0 or round.draft.missed > @rank.missed { return false }
-  if depth == round.turns.size { return @is_promising(round.draft) }
+  if round.draft.excess > 0 or (lost, round.draft.missed) > (@rank.lost, @rank.missed) {
+    return false
+  }
+
+  if depth == round.turns.size { return @is_promising(round.draft, lost) }
 
   team = round.turns[depth].team
   for at in 0..round.turns[depth].options.size {
     if round.steps_left == 0 { break }
     round.steps_left -= 1
     @effort += 20 * (round.draft.limits.size + round.draft.partners[team].size)
-    round.draft.place(team, round.turns[depth].options[at])
-    if @find_promising(edit round, depth + 1) { return true }
+    days = round.turns[depth].options[at]
+    round.draft.place(team, days)
+    more_lost = @routine.lost_by(team, days) - @fewest_lost[team]
+    if @find_promising(edit round, depth + 1, lost + more_lost) { return true }
   }
 
   round.draft.place(team, none)
@@ -125,10 +162,12 @@ fn Search.find_promising(edit self, edit round: Round, depth: Size) -> Bool {
 }
 
 // Whether the week would beat the best, if those of its days that haven't been seated yet go well.
-fn Search.is_promising(edit self, draft: Draft) -> Bool {
+fn Search.is_promising(edit self, draft: Draft, lost: Int) -> Bool {
   hope = Rank {
+    lost,
     missed: draft.missed,
     splits: @trials.unavoidable_splits,
+    moves: 0,
     crowding: draft.crowding(),
   }
 
@@ -136,22 +175,24 @@ fn Search.is_promising(edit self, draft: Draft) -> Bool {
 
   @effort += 60 * draft.choices.size
   week = draft.week()
-  var splits = 0
+  var splits = 0, moves = 0
   for day in Weekday.all {
-    splits += @trials.hoped_splits(schedule.teams_in(week, day)) else return false
+    hoped = @trials.hoped_for(@trials.crowd_on(week, day)) else return false
+    splits += hoped.0
+    moves += hoped.1
   }
 
-  Rank { ..hope, splits } < @rank
+  Rank { ..hope, splits, moves } < @rank
 }
 
 fn Search.try_week(edit self, draft: Draft, edit rng: Rng) {
-  claim is_no_worse(@best, old @best)
+  claim @follows(old self)
 
   week = draft.week()
   var seating = List<List<Seat>>()
   for day in Weekday.all {
-    seats = @trials.seat(schedule.teams_in(week, day), edit rng) else return
-    if not @is_promising(draft) { return }
+    seats = @trials.seat(@trials.crowd_on(week, day), edit rng) else return
+    if not @is_promising(draft, @routine.lost_in(draft)) { return }
     seating.push(seats)
   }
 
@@ -160,10 +201,13 @@ fn Search.try_week(edit self, draft: Draft, edit rng: Rng) {
 
 // A trial is hasty, and may leave a team in one patch that straggles.
 fn Search.round_off_patches(edit self, distances: Distances, edit rng: Rng) {
-  claim is_no_worse(@best, old @best)
+  claim @follows(old self)
 
-  seating = @best.seating.map(seats => {
-    regrouping.improve(@best.office, distances, seats, regrouping.full_effort, edit rng).seats
+  office = @best.office
+  seating = Weekday.all.map(day => {
+    (seats, saved) = (@best.seating[Int(day)], @routine.days[Int(day)])
+    if saved.is_repeated_by(office, schedule.teams_in(@best.week, day)) { return seats }
+    regrouping.improve(office, distances, seats, regrouping.full_effort, edit rng, saved).seats
   })
 
   @keep_unless_worse(@best.week, seating)
@@ -174,9 +218,9 @@ fn Search.keep_unless_worse(
   take week: List<List<Weekday>>,
   take seating: List<List<Seat>>,
 ) {
-  claim is_no_worse(@best, old @best)
+  claim @follows(old self)
 
   found = Plan.of(@best.office, week, seating) else panic("the searches keep the rules")
-  rank = rank_of(found)
+  rank = rank_of(found, @routine)
   if rank <= @rank { (@best, @rank) = (found, rank) }
 }

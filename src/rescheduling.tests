@@ -24,5 +24,5 @@ test "however soon it stops, a full floor with scarce equipment is no worse off"
   var rng = random.new(seed)
   max_effort = rng.below(200_000_000)
   plan = improve(first, Distances(first.office.floor), edit rng, max_effort)
-  expect rank_of(plan) <= rank_of(first)
+  expect rank_of(plan, Routine {}) <= rank_of(first, Routine {})
 }

@@ -12,6 +12,8 @@ import ./small_floor
 // `effort` is the work that it took, in the units of `regrouping.improve`.
 pub data Outcome { seating: Seating, effort: Int }
 
+pub const full_effort = 400_000_000
+
 const least_effort = 1_000_000
 
 // Once teams have been joined up, this brings back whoever needn't have moved for that.
@@ -28,16 +30,16 @@ pub fn seat(
   max_effort: Int,
   edit rng: Rng,
 ) -> Outcome {
-  seats = certain_seats(office, saved, teams)
-    else return search(office, distances, saved, teams, hoped_splits, max_effort, edit rng)
-  Outcome { seating: regrouping.assess(office, distances, seats, saved), effort: least_effort }
-}
+  var effort = 0
+  seats = if saved.is_repeated_by(office, teams) {
+    saved.seats_for(office, teams)
+  } else if office.floor.desks.size <= small_floor.max_desks {
+    small_floor.seat(office, saved, teams, edit effort)
+  } else {
+    return search(office, distances, saved, teams, hoped_splits, max_effort, edit rng)
+  }
 
-// Returns none if it takes a search that may not find the best seats.
-fn certain_seats(office: Office, saved: SavedDay, teams: [Size]) -> List<Seat>? {
-  if saved.is_repeated_by(office, teams) { return saved.seats_for(office, teams) }
-  if office.floor.desks.size > small_floor.max_desks { return none }
-  small_floor.seat(office, saved, teams)
+  Outcome { seating: regrouping.assess(office, distances, seats, saved), effort }
 }
 
 // Each attempt lets some teams leave their saved desks, joins up the teams that are split, and then

@@ -50,7 +50,8 @@ test "the search does as well as trying every seating, on floors that allow both
   monday = Routine.of(office, saved).days[0]
   teams: List<Size> = [0, 1, 2]
 
+  var effort = 0
   found = search(office, Distances(office.floor), monday, teams, 0, 10_000_000, edit rng).seating
   expect seating_score(office, saved, :monday, found.seats)
-    == seating_score(office, saved, :monday, small_floor.seat(office, monday, teams))
+    == seating_score(office, saved, :monday, small_floor.seat(office, monday, teams, edit effort))
 }

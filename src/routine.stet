@@ -2,7 +2,7 @@
 import ./draft { Days, Draft }
 import ./input
 import ./office { Office, Weekday }
-import ./plan { Seat }
+import ./plan { Plan, Seat }
 import ./saved { Saved }
 
 // One weekday of the saved plan. `SavedDay {}` is one on which nobody was in.
@@ -81,6 +81,20 @@ pub fn Routine.lost_in(self, week: Draft) -> Int {
   lost
 }
 
+// The saved days on which their people are no longer in.
+pub fn Routine.lost_days(self, plan: Plan) -> Int {
+  claim if @is_blank() { result == 0 }
+
+  var lost = 0
+  for team, days in plan.week { lost += @lost_by(team, draft.days_from(days)) }
+  lost
+}
+
+// The saved days on which their people have other desks.
+pub fn Routine.moves(self, plan: Plan) -> Int {
+  Weekday.all.sum(day => @days[Int(day)].moves_in(plan.seating[Int(day)]))
+}
+
 // The choices of days that lose the fewest, of those that a team would accept.
 pub fn Routine.nearest_options(self, office: Office, team: Size) -> List<Days> {
   options = draft.options_for(office.teams[team])
@@ -103,6 +117,8 @@ pub fn SavedDay.desk_of(self, person: Size) -> Size? { try @desks.get(person) }
 pub fn SavedDay.is_move(self, seat: Seat) -> Bool {
   @desks.get(seat.person) is some(desk) and desk != seat.desk
 }
+
+pub fn SavedDay.moves_in(self, seats: [Seat]) -> Int { seats.count(seat => @is_move(seat)) }
 
 // The moves that any seating of these teams has.
 pub fn SavedDay.forced_moves(self, teams: [Size]) -> Int {

@@ -8,13 +8,15 @@ import ./routine { SavedDay }
 // The work grows about threefold with each desk.
 pub const max_desks = 12
 
-// The teams have to be ones that can all be seated.
-pub fn seat(office: Office, saved: SavedDay, teams: [Size]) -> List<Seat> {
+// The teams have to be ones that can all be seated. It adds its work to `effort`, in the units of
+// `regrouping.improve`.
+pub fn seat(office: Office, saved: SavedDay, teams: [Size], edit effort: Int) -> List<Seat> {
   require office.floor.desks.size <= max_desks
 
   people = office.people_by_team().filter(person => teams.has(office.people[person].team))
   var search = Search { office, saved, people }
   search.explore(Partial {}, Cost {})
+  effort += 1_000 * search.steps
   search.best?.seats else panic("there are suitable desks for the teams that are in")
 }
 
@@ -35,6 +37,7 @@ type Search {
   seats: List<Seat> = [],
   least_costs: Map<Partial, Cost> = Map(),
   best: Best? = none,
+  steps: Int = 0,
 }
 
 // Tries every desk for each of the people who aren't in `seats`.
@@ -42,6 +45,7 @@ fn Search.explore(edit self, partial: Partial, cost: Cost) {
   if @best is some(best) and best.cost <= cost { return }
   if @least_costs.get(partial) is some(least) and least <= cost { return }
   @least_costs[partial] = cost
+  @steps += 1
   person = @people.get(@seats.size) else {
     @best = Best { seats: @seats, cost }
     return

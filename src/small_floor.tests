@@ -11,7 +11,8 @@ test "no seating has fewer splits, or else fewer moves" (seed: u32) {
   if people.size > office.floor.desks.size { return }
   best = best_seating(office, saved, day, people, []) else return
 
-  seats = seat(office, Routine.of(office, saved).days[Int(day)], teams)
+  var effort = 0
+  seats = seat(office, Routine.of(office, saved).days[Int(day)], teams, edit effort)
   expect seats.map(seat => seat.person) == people
     and Set.of(seats.map(seat => seat.desk)).size == seats.size
   expect seats.all(seat => office.people[seat.person].is_suited_by(office.floor.desks[seat.desk]))

@@ -6,37 +6,48 @@ import ./growing
 import ./office { Office, Weekday }
 import ./plan { Plan, Seat }
 import ./regrouping { Seating }
+import ./reseating
+import ./routine { Routine, SavedDay }
 import ./schedule
 
 // There are many days to try, so each gets far less than a day of the first plan did.
 const max_attempts = 6
 const effort_per_attempt = 2_000_000
+const reseating_effort = 30_000_000
 
-type Trial { seats: List<Seat>, splits: Int }
+type Trial { seats: List<Seat>, splits: Int, moves: Int }
+
+// All that a day's seats depend on. Days that nobody has saved are alike, so `day` is none for
+// them.
+pub data Crowd { teams: List<Size>, day: Weekday? = none }
 
 pub type Trials {
   office: read Office,
   distances: read Distances,
-  by_teams: Map<List<Size>, Trial?> = Map(),  // It's none if those teams can't all be seated.
-  always_split: Set<Size> = Set(),            // These are split even with the floor to themselves.
-  pub readonly unavoidable_splits: Int = 0,   // How many splits those teams add to every week.
-  pub readonly effort: Int = 0,               // The work that has been done so far.
+  routine: read Routine,
+  by_crowd: Map<Crowd, Trial?> = Map(),      // It's none if those teams can't all be seated.
+  always_split: Set<Size> = Set(),           // These are split even with the floor to themselves.
+  pub readonly unavoidable_splits: Int = 0,  // How many splits those teams add to every week.
+  pub readonly effort: Int = 0,              // The work that has been done so far.
 }
 
 // Starts with the days of `plan`.
-pub fn Trials.new(plan: Plan, distances: Distances, edit rng: Rng) -> Trials {
-  var trials = Trials { office: plan.office, distances }, split_teams = Set<Size>()
+pub fn Trials.new(plan: Plan, distances: Distances, routine: Routine, edit rng: Rng) -> Trials {
+  var trials = Trials { office: plan.office, distances, routine }, split_teams = Set<Size>()
   for day in Weekday.all {
     splits = plan.splits_on(day)
     split_teams.extend(splits.map(split => split.team))
-    teams = schedule.teams_in(plan.week, day)
-    if trials.by_teams.get(teams) is some(some(known)) and known.splits <= splits.size { continue }
-    trials.by_teams[teams] = Trial { seats: plan.seating[Int(day)], splits: splits.size }
+    crowd = trials.crowd_on(plan.week, day)
+    if trials.by_crowd.get(crowd) is some(some(known)) and known.splits <= splits.size { continue }
+    seats = plan.seating[Int(day)]
+    moves = routine.days[Int(day)].moves_in(seats)
+    trials.by_crowd[crowd] = Trial { seats, splits: splits.size, moves }
   }
 
   for team in split_teams {
-    _ = trials.seat([team], edit rng)
-    if trials.hoped_splits([team]) == 0 { continue }
+    alone = Crowd { teams: [team] }
+    _ = trials.seat(alone, edit rng)
+    if trials.hoped_for(alone) is some((0, _)) { continue }
     _ = trials.always_split.add(team)
     trials.unavoidable_splits += plan.office.teams[team].day_count
   }
@@ -44,27 +55,44 @@ pub fn Trials.new(plan: Plan, distances: Distances, edit rng: Rng) -> Trials {
   trials
 }
 
-// The splits that these teams got, or the fewest that they might if they haven't been tried yet.
-// Returns none if they turned out not to fit.
-pub fn Trials.hoped_splits(self, teams: List<Size>) -> Int? {
-  known = @by_teams.get(teams) else return teams.count(team => @always_split.has(team))
-  known?.splits
+pub fn Trials.crowd_on(self, week: [List<Weekday>], day: Weekday) -> Crowd {
+  is_saved = not @routine.days[Int(day)].desks.is_empty()
+  Crowd { teams: schedule.teams_in(week, day), day: if is_saved { day } else { none } }
+}
+
+// The splits and moves that this crowd got, or the fewest that it might if it hasn't been tried
+// yet. Returns none if it turned out not to fit.
+pub fn Trials.hoped_for(self, crowd: Crowd) -> (Int, Int)? {
+  if @by_crowd.get(crowd) is some(known) { return known.map(trial => (trial.splits, trial.moves)) }
+  moves = if crowd.day is some(day) { @routine.days[Int(day)].forced_moves(crowd.teams) } else { 0 }
+  (crowd.teams.count(team => @always_split.has(team)), moves)
 }
 
 // Returns none if the teams can't all be seated.
-pub fn Trials.seat(edit self, teams: List<Size>, edit rng: Rng) -> List<Seat>? {
-  if @by_teams.get(teams) is some(known) { return known?.seats }
-  trial = @run(teams, edit rng)
-  @by_teams[teams] = trial
+pub fn Trials.seat(edit self, crowd: Crowd, edit rng: Rng) -> List<Seat>? {
+  if @by_crowd.get(crowd) is some(known) { return known?.seats }
+  trial = @run(crowd, edit rng).map(best => {
+    Trial { seats: best.seats, splits: best.scatter.splits, moves: best.scatter.moves }
+  })
+
+  @by_crowd[crowd] = trial
   trial?.seats
 }
 
-fn Trials.run(edit self, teams: List<Size>, edit rng: Rng) -> Trial? {
+fn Trials.run(edit self, crowd: Crowd, edit rng: Rng) -> Seating? {
+  teams = crowd.teams
   matching_effort = 50 * teams.sum(team => @office.headcount(team)) * @office.floor.desks.size
   @effort += matching_effort
   if capacity.broken_limit(@office, teams) is not none { return none }
 
-  hoped = try @hoped_splits(teams)
+  (hoped, _) = try @hoped_for(crowd)
+  if not @routine.is_blank() {
+    saved = if crowd.day is some(day) { @routine.days[Int(day)] } else { SavedDay {} }
+    outcome = reseating.seat(@office, @distances, saved, teams, hoped, reseating_effort, edit rng)
+    @effort += outcome.effort
+    return outcome.seating
+  }
+
   var attempts = List<Seating>()
   while attempts.size < max_attempts and attempts.all(seating => seating.scatter.splits > hoped) {
     @effort += matching_effort + effort_per_attempt
@@ -72,6 +100,5 @@ fn Trials.run(edit self, teams: List<Size>, edit rng: Rng) -> Trial? {
     attempts.push(regrouping.improve(@office, @distances, grown, effort_per_attempt, edit rng))
   }
 
-  best = attempts.min_by(seating => seating.scatter) else panic("there's always a first attempt")
-  Trial { seats: best.seats, splits: best.scatter.splits }
+  attempts.min_by(seating => seating.scatter) else panic("there's always a first attempt")
 }
