@@ -10,6 +10,8 @@ DAYS = ["Monday", "Tuesday", "Wednesday", "Thursday", "Friday"]
 FILES = ["teams.csv", "roster.csv", "floor.txt"]
 IS_BEST = "No other week misses fewer."
 MAY_NOT_BE_BEST = "There were too many weeks to try them all, so another --seed might miss fewer."
+SAVED_FIRST = "Saved days came first, so a run without --keep might miss fewer."
+PLAN_HEADER = ["name", "team"] + [day[:3] for day in DAYS]
 
 
 def write_office(name, teams, roster, floor):
@@ -22,9 +24,21 @@ def write_office(name, teams, roster, floor):
     return folder
 
 
-def run(folder, seed=1):
+def read_plan(path):
+    """Returns the rows of a saved plan, each as a name, a team and five desks."""
+    header, *rows = csv.reader(path.read_text("utf-8").splitlines())
+    assert header == PLAN_HEADER
+    return rows
+
+
+def write_plan(path, rows):
+    with path.open("w", encoding="utf-8", newline="") as file:
+        csv.writer(file).writerows([PLAN_HEADER] + rows)
+
+
+def run(folder, seed=1, options=()):
     command = [os.environ["PROGRAM"], "--seed", str(seed)] + [folder / name for name in FILES]
-    return subprocess.run(command, capture_output=True, encoding="utf-8")
+    return subprocess.run([*command, *options], capture_output=True, encoding="utf-8")
 
 
 def key(name):
@@ -88,20 +102,24 @@ class Office:
 
 class Report:
     """Audits a run that should have printed a plan. Afterwards, `missed` has the reason for each
-    missed overlap, `closing_line` is the line below those, and `splits` has each split's patches."""
+    missed overlap, `closing_line` is the line below those, and `splits` has each split's patches.
+    `rows` is the plan as it would be saved, and `kept` is the rows of a plan that the run kept."""
 
-    def __init__(self, office, result):
+    def __init__(self, office, result, kept=None):
         assert (result.returncode, result.stderr) == (0, ""), result
         self.office = office
         sections = [section.splitlines() for section in result.stdout.split("\n\n")]
+        changes = sections.pop(3) if kept is not None else None
         week, missed, splits, desk_map, *day_maps, seats = sections
         assert [line.split() for line in desk_map[1:]] == office.grid
         self.check_week(table(week[2:-1]))
-        self.check_overlaps(missed)
+        self.check_overlaps(missed, [SAVED_FIRST] if changes else [IS_BEST, MAY_NOT_BE_BEST])
         self.check_seats(table(seats[2:]))
         assert week[-1].split()[3:] == [str(len(team_at)) for team_at in self.team_at]
         self.check_maps(day_maps)
         self.check_splits(splits)
+        if changes:
+            self.check_changes(changes, kept)
 
     def check_week(self, rows):
         office = self.office
@@ -116,7 +134,7 @@ class Report:
             assert int(headcount) == sum(theirs == team for _, theirs, _ in office.people), name
         assert len(set(self.tags.values())) == len(rows)
 
-    def check_overlaps(self, lines):
+    def check_overlaps(self, lines, closing_lines):
         hoped = self.office.hoped
         apart = {pair for pair in hoped if not set.intersection(*(self.days[t] for t in pair))}
         assert lines[0] == f"MISSED OVERLAPS: {len(apart)} of {len(hoped)}"
@@ -125,11 +143,12 @@ class Report:
         self.missed = {frozenset(key(pair).split(" and ")): reason for pair, reason in rows}
         assert set(self.missed) == apart
         self.closing_line = lines[-1] if apart else None
-        assert self.closing_line in (None, IS_BEST, MAY_NOT_BE_BEST)
+        assert self.closing_line in (None, *closing_lines)
 
     def check_seats(self, rows):
         office = self.office
         assert sorted(row[0] for row in rows) == sorted(name for name, _, _ in office.people)
+        self.rows = [row[:2] + ["" if desk == "-" else desk for desk in row[2:7]] for row in rows]
         row_of = {row[0]: row for row in rows}
         self.team_at = [{} for _ in DAYS]
         for name, team, needs in office.people:
@@ -172,6 +191,28 @@ class Report:
             assert int(count) == len(reported[day, key(name)]), line
         assert lines[0] == f"SPLIT TEAMS: {len(self.splits)}"
         assert reported == self.splits and len(lines) == len(reported) + 1
+
+    def check_changes(self, lines, kept):
+        """Also counts the `lost` days and the `moves`."""
+        saved = {key(name): desks for name, _, *desks in kept}
+        expected, self.lost, self.moves = [], 0, 0
+        for name, _, *desks in self.rows:
+            if key(name) not in saved:
+                expected.append(f"{name}: new")
+                continue
+
+            shifts = []
+            for day, before, after in zip(DAYS, saved[key(name)], desks):
+                if key(before) != key(after):
+                    shifts.append(f"{day[:3]} {before or 'home'} to {after or 'home'}")
+                    self.lost += not after
+                    self.moves += bool(before and after)
+            if shifts:
+                expected.append(f"{name}: {', '.join(shifts)}")
+
+        roster = {key(row[0]) for row in self.rows}
+        expected += [f"{name}: left" for name, *_ in kept if key(name) not in roster]
+        assert lines == [f"CHANGES: {len(expected)}"] + expected, (lines, expected)
 
 
 def table(lines):
