@@ -25,62 +25,77 @@ pub fn choose(
   var search = Search { office, routine, limits: capacity.basic_limits(office), rng: copy rng }
   options = List.filled_by(office.teams.size, team => routine.nearest_options(office, team))
   nearest = options.map(choices => Weekday.all.filter(day => choices[0][Int(day)]))
-  if options.all(choices => choices.size == 1) and search.can_seat(nearest) { return nearest }
+  if options.all(choices => choices.size == 1) and search.adopt(nearest) { return nearest }
   if search.improve(nearest, max_effort) is some(week) { return week }
 
   // Since `rng` is still unused, this finds a week whenever a run with no saved plan does.
   usual = schedule.choose(office, edit rng).week
-  search.improve(usual, max_effort / 2) else usual
+  search.improve(usual, search.effort + max_effort / 2) else usual
 }
 
-type Search { office: read Office, routine: read Routine, limits: List<Limit>, rng: Rng }
+type Search {
+  office: read Office,
+  routine: read Routine,
+  limits: List<Limit>,
+  rng: Rng,
+  best: List<List<Weekday>>? = none,  // Every day of it can be seated.
+  effort: Int = 0,
+}
 
 // Returns the best week that it finds from `start` on, or none if it finds none that can be seated.
-// Walks are short until one ends in such a week, since each that doesn't only adds some limits.
+// Walks stay short while they end in weeks that can't be, since each of those only adds some
+// limits.
 fn Search.improve(edit self, start: List<List<Weekday>>, max_effort: Int) -> List<List<Weekday>>? {
-  var best: List<List<Weekday>>? = none, steps_per_team = fewest_steps_per_team, effort = 0
-  if @can_seat(start) { best = start }
+  _ = @adopt(start)
+  var steps_per_team = fewest_steps_per_team
   loop {
-    effort_of_a_step = 20 + 2 * @limits.size + 8 * @office.overlaps.size / @office.teams.size
-    steps = min(steps_per_team * @office.teams.size, (max_effort - effort) / effort_of_a_step)
-    if steps <= 0 { return best }
-    effort += steps * effort_of_a_step
+    partners = 2 * @office.overlaps.size / @office.teams.size
+    effort_of_a_step = 40 + 4 * @limits.size + 6 * partners
+    steps = min(steps_per_team * @office.teams.size, (max_effort - @effort) / effort_of_a_step)
+    if steps <= 0 { return @best }
+    @effort += steps * effort_of_a_step
 
-    found = @walk(best else start, steps)
-    if found is some(week) {
-      effort += 20 * @office.people.size * @office.floor.desks.size
-      if not @can_seat(week) { continue }
-      best = week
+    if @walk_for_days(start, steps) and @walk_for_overlaps(steps) {
+      if steps_per_team >= most_steps_per_team { return @best }
+      steps_per_team *= 8
     }
-
-    if steps_per_team >= most_steps_per_team { return best }
-    steps_per_team *= 8
   }
 }
 
-// If some day can't be seated, this adds a limit that says why.
-fn Search.can_seat(edit self, week: [List<Weekday>]) -> Bool {
+// Looks for fewer lost days. It leaves out the overlaps, or it would give up days for them. Like
+// the next walk, it returns false if it ended in a week that can't be seated.
+fn Search.walk_for_days(edit self, start: List<List<Weekday>>, steps: Int) -> Bool {
+  from = @draft_of(@best else start, [])
+  fewest = @routine.fewest_lost(@office)
+  lost = @routine.lost_in(from)
+  if @best is not none and lost == fewest { return true }
+
+  // One day of an average team's costs as much as two missed overlaps usually do.
+  price = 2.0 * F64(@office.teams.size) / F64(@office.people.size)
+  pull = Pull { routine: @routine, allowance: fewest, price }
+  found = reshuffling.improve(from, steps, edit @rng, pull: pull) else return true
+  if @best is not none and @routine.lost_in(found) >= lost { return true }
+  @adopt(found.week())
+}
+
+// Looks for more overlaps, among the weeks that lose no more days than the best does.
+fn Search.walk_for_overlaps(edit self, steps: Int) -> Bool {
+  from = @draft_of(@best else return true, @office.overlaps)
+  pull = Pull { routine: @routine, allowance: @routine.lost_in(from), price: 10.0 }
+  found = reshuffling.improve(from, steps, edit @rng, pull: pull)
+    else panic("it starts from a week that fits")
+  @adopt(found.week())
+}
+
+// Makes `week` the best. If some day can't be seated, it adds limits that say why, and returns
+// false.
+fn Search.adopt(edit self, week: List<List<Weekday>>) -> Bool {
+  @effort += 20 * @office.people.size * @office.floor.desks.size
   broken =
     Weekday.all.filter_map(day => capacity.broken_limit(@office, schedule.teams_in(week, day)))
   for limit in broken { _ = @limits.push_unique(limit) }
+  if broken.is_empty() { @best = week }
   broken.is_empty()
-}
-
-// It looks for few lost days first, without the overlaps, whose pull would be worth a few days to
-// it. Then it looks for overlaps among the weeks that lose no more.
-fn Search.walk(edit self, start: [List<Weekday>], steps: Int) -> List<List<Weekday>>? {
-  var near = @draft_of(start, [])
-  fewest = @routine.fewest_lost(@office)
-  if near.excess > 0 or @routine.lost_in(near) > fewest {
-    // A day of an average team's costs as much as two missed overlaps usually do.
-    price = 2.0 * F64(@office.teams.size) / F64(@office.people.size)
-    pull = Pull { routine: @routine, allowance: fewest, price }
-    near = try reshuffling.improve(near, steps, edit @rng, pull: pull)
-  }
-
-  pull = Pull { routine: @routine, allowance: @routine.lost_in(near), price: 10.0 }
-  reshuffling.improve(@draft_of(near.week(), @office.overlaps), steps, edit @rng, pull: pull)
-    ?.week()
 }
 
 fn Search.draft_of(self, week: [List<Weekday>], overlaps: [Overlap]) -> Draft {

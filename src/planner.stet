@@ -59,7 +59,7 @@ fn keep(office: Office, routine: Routine, edit rng: Rng) -> Plan {
 
   // The week and its seats have taken longer than usual, which leaves less time for other weeks.
   first = Plan.of(office, week, seating) else panic("the searches keep the rules")
-  rescheduling.improve(first, distances, edit rng, rescheduling.full_effort / 2, routine)
+  rescheduling.improve(first, distances, edit rng, rescheduling.full_effort / 3, routine)
 }
 
 const max_attempts = 12

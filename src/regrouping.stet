@@ -137,7 +137,8 @@ fn Room.new(office: Office, distances: Distances, seats: [Seat], saved: SavedDay
 }
 
 fn Room.effort_of_a_step(self) -> Int {
-  50 + @members.sum(members => members.size.pow(3)) / @seats.size
+  drawing = if @has_saved_desks { 120 } else { 0 }
+  50 + drawing + @members.sum(members => members.size.pow(3)) / @seats.size
 }
 
 fn Room.team_of(self, seat: Size) -> Size { @office.people[@seats[seat].person].team }

@@ -12,7 +12,7 @@ import ./small_floor
 // `effort` is the work that it took, in the units of `regrouping.improve`.
 pub data Outcome { seating: Seating, effort: Int }
 
-pub const full_effort = 400_000_000
+pub const full_effort = 300_000_000
 
 const least_effort = 1_000_000
 
