@@ -22,7 +22,14 @@ pub fn notices(plan: Plan, saved: Saved) -> List<Notice> {
   claim every notice in result { is_exact(notice.change, plan, saved, notice.person) }
 
   var found = List<Notice>()
-  for person in plan.office.people_by_team() {
+  people = plan.office.people_by_team()
+  for at, person in people {
+    invariant every notice in found {
+      any done in 0..at { people[done] == notice.person }
+    }
+
+    invariant found.all_distinct(notice => notice.person)
+
     if change_for(plan, saved, person) is some(change) { found.push(Notice { person, change }) }
   }
 

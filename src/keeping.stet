@@ -22,6 +22,13 @@ pub fn choose(
 ) -> List<List<Weekday>> {
   claim if fails Shortage(_) { has_no_plan(office) }
 
+  // It fails only if the search with no saved plan does, on the same office and random numbers.
+  claim if fails { schedule.choose called }
+  claim after schedule.choose(_, _, _) returned _ { succeeds }
+  claim before schedule.choose(asked, numbers, _) {
+    asked == office and identical(numbers, old rng)
+  }
+
   var search = Search { office, routine, limits: capacity.basic_limits(office), rng: copy rng }
   options = List.filled_by(office.teams.size, team => routine.nearest_options(office, team))
   nearest = options.map(choices => Weekday.all.filter(day => choices[0][Int(day)]))

@@ -124,6 +124,13 @@ fn run(options: Options) {
     }
   }
 
+  // Only the plan that was printed is saved, and only once all of its report has been.
+  claim before save(plan, _) {
+    io.with_stdout returned _ and any planner.make returned outcome { outcome.plan == plan }
+  }
+
+  claim never uses files except [files.read, save]
+
   office = read_office(options)
   kept = read_kept(options)
   if options.save is some(target) { check_is_no_input(target, options) }

@@ -75,7 +75,9 @@ pub spec fn no_plan_misses_fewer(office: Office, week: [List<Weekday>]) -> Bool 
 pub fn Plan.desk_name(self, person: Size, day: Weekday) -> Text? {
   claim @puts_at(person, day, result)
 
-  seat = try @seating[Int(day)].first_where(seat => seat.person == person)
+  seats = @seating[Int(day)].filter(seat => seat.person == person)
+  prove seats.size <= 1
+  seat = try seats.first()
   @office.floor.desks[seat.desk].name
 }
 
