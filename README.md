@@ -23,6 +23,43 @@ teams may trade days. That has a fixed amount of work, which adds up to about fi
 people. So a large office may keep a split that some other week avoids, or have less even days than it
 could.
 
+## Keeping a plan
+
+    tmp/desks teams.csv roster.csv floor.txt --save plan.csv
+    tmp/desks teams.csv roster.csv floor.txt --keep plan.csv --save plan.csv
+
+`--save` also writes the plan as CSV, with a desk in each day's cell, or nothing for a day at home.
+Only a run that exits with 0 changes the file, and it can't be one of the three files.
+
+    name,team,Mon,Tue,Wed,Thu,Fri
+    Ann,Design,,A1,,A1,
+
+`--keep` starts from such a file, which you may edit. A name that's given twice, a desk that's given
+twice on one day, or a cell that couldn't be a desk's name is refused. People, teams and desks that
+no longer exist aren't mistakes, and today's three files always outrank it. People are matched by
+name, and it chooses by:
+
+1. The fewest lost days: saved days on which someone is no longer in.
+2. Then the fewest missed overlaps.
+3. Then the fewest splits.
+4. Then the fewest moves: saved days on which someone has another desk.
+5. Then the most even attendance.
+
+But a day that has exactly its saved people, in their saved teams, whose saved desks all still exist
+and have what they need, is seated as it was saved, even with a split. So the same three files give
+the same plan back, on any seed. The report gains a section that says whom to tell:
+
+    CHANGES: 3
+    Bo: Mon A2 to A3, Tue A2 to home, Wed home to B1
+    Cy: new
+    Di: left
+
+The effort is bounded. An office of up to five teams and 12 desks is small enough to search in full.
+A larger one may lose a day, miss an overlap, keep a split or move someone where another plan
+wouldn't, mostly after a large change. For 200 people, one hire takes under a second, and a plan
+that's badly out of date about five. If it finds no week near the saved one, it first looks for one
+just as it does without `--keep`, and so takes as long as that too.
+
 ## The three files
 
 **teams.csv** has a row for each team. `days` is how many days a week it's in, and `required` has the
@@ -72,18 +109,19 @@ Each day's map shows the same grid with a team's tag on each desk, or `___` wher
 | 0 | A plan was printed. It may list missed overlaps or split teams. |
 | 1 | No plan exists. The message says what is short. |
 | 2 | A file or the command line has a mistake. |
-| 3 | The output couldn't be written. |
+| 3 | The output or the saved plan couldn't be written. |
 | 4 | The search found no plan, but couldn't rule one out. |
 | 141 | Whatever was reading the output stopped, as `head` does. |
 
 ## How sure is it?
 
-The proofs start from the teams, the roster and the map's grid as they were read. They stop at the
-plan and its lists, before those are put into words. They don't rule out a crash, or a run that never
-ends.
+The proofs start from the teams, the roster, the map's grid and any saved plan as they were read. They
+stop at the plan and its lists, before those are put into words. They don't rule out a crash, or a run
+that never ends.
 
-**Checked on every run,** before anything is printed. It's proved that the report is made from a plan
-for your office that has passed the check, and that the check passes exactly the plans in which:
+**Checked on every run,** with or without `--keep`, before anything is printed. It's proved that the
+report is made from a plan for your office that has passed the check, and that the check passes
+exactly the plans in which:
 - everyone due in has exactly one desk, and no desk has two people
 - everyone's desk has all the equipment that they need
 - each team is in on its required weekdays, and for exactly its number of days
@@ -93,8 +131,16 @@ for your office that has passed the check, and that the check passes exactly the
 - The command exits with 1, for "no plan exists", only if no plan at all would pass that check.
 - A week is marked as the best only if no plan that would pass misses fewer overlaps. That the report
   says "No other week misses fewer" only for such a week is only tested.
-- Trying other weeks never gives a worse plan than the first, by the order above, so it never misses
-  more overlaps. A first plan that has no split is kept as it is.
+- Trying other weeks never gives a worse plan than the first, by the orders above. So without
+  `--keep` it never misses more overlaps, and a first plan that has no split is kept as it is.
+  Counting lost days and moves is only tested.
+- With a saved plan, the search for days gives up only if the usual search does, given the same
+  office and random numbers.
+- The list of changes has, once each, exactly the people on the roster who are new or whose week
+  differs from the saved one, with just the days that differ, and both desks for each. The list of
+  leavers has exactly the saved names that aren't on the roster. Which spellings are the same name,
+  and the order of the people, are only tested.
+- No file is written until the whole report has been printed.
 - Every desk's name has a digit, so nobody is seated at a word that has none.
 - Two desks are neighbors exactly if they share a row or a column of the grid, with nothing but
   aisles between them. So it goes both ways.
@@ -116,6 +162,12 @@ The claims are beside the code, and src/proofs/ has the longer arguments about t
   with trying every week. A large one with scarce equipment may exit with 4 though it has a plan, as
   one in test/cut_short.py does.
 - Exit codes 2, 3, 4 and 141.
+- What `--save` writes, and that a save that fails at any one step leaves the old file.
+- That a plan that's saved and kept comes back the same, and that a day that's just as it was saved
+  keeps its seats.
+- How close a plan stays to the saved one. Small offices that have drifted from their saved plans are
+  compared with every week and every seating (test/drawn_keep.py). test/keep.py adds a hire to each
+  of the example's teams, which costs no day, no split and at most three moves, and times each run.
 - How good a plan is. Offices of four teams are compared with every week and every seating, and
   test/rooms.py has two large ones with walled rooms. Each search stops after a fixed amount of work,
   so a large office may get a missed overlap or a split that some other plan avoids.

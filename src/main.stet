@@ -1,4 +1,4 @@
-// desks TEAMS ROSTER FLOOR
+// desks TEAMS ROSTER FLOOR [--keep FILE] [--save FILE]
 //
 // Reads the three files, makes a plan for the week and prints it.
 import cli
