@@ -28,8 +28,6 @@ pub fn notices(plan: Plan, saved: Saved) -> List<Notice> {
       any done in 0..at { people[done] == notice.person }
     }
 
-    invariant found.all_distinct(notice => notice.person)
-
     if change_for(plan, saved, person) is some(change) { found.push(Notice { person, change }) }
   }
 

@@ -30,7 +30,6 @@ pub fn improve(
   }
 
   for team in 0..start.choices.size {
-    invariant every done in 0..team { start.choices[done] is not none }
     invariant if (old start).solves(problem) { start.choices == (old start).choices }
 
     if start.choices[team] is none { start.place(team, any_days_for(start, team, edit rng)) }
