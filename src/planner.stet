@@ -46,15 +46,8 @@ fn keep(office: Office, routine: Routine, edit rng: Rng) -> Plan {
   distances = Distances(office.floor)
   seating = Weekday.all.map(day => {
     (saved, teams) = (routine.days[Int(day)], schedule.teams_in(week, day))
-    reseating.seat(
-      office,
-      distances,
-      saved,
-      teams,
-      0,
-      reseating.full_effort,
-      edit rng,
-    ).seating.seats
+    effort = reseating.full_effort
+    reseating.seat(office, distances, saved, teams, hoped_splits: 0, effort, edit rng).seating.seats
   })
 
   // The week and its seats have taken longer than usual, which leaves less time for other weeks.

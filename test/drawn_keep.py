@@ -55,6 +55,8 @@ def edit(rng, rows):
     if rng.random() < 0.3:
         team = rng.choice(rows)[1]
         rows = [row for row in rows if row[1] != team]
+    if rng.random() < 0.1:
+        rows = rows[: rng.randint(0, 2)]
     for _ in range(rng.choice([0, 0, 1, 3, 10]) if rows else 0):
         a, b, day = rng.choice(rows), rng.choice(rows), rng.randint(2, 6)
         if a[1] == b[1] or a[day] and b[day] or rng.random() < 0.3:
@@ -88,8 +90,9 @@ class Model:
         """Returns its splits and moves, or None if it can't be seated."""
         if not self.is_repeated(day, teams):
             return self.best_seating(day, teams, frozenset(self.office.equipment))
-        patches = [[self.saved_desk(n, day) for n, t, _ in self.people if t == team] for team in teams]
-        return sum(len(self.office.patches_of(desks)) > 1 for desks in patches), 0
+        seats = [(team, self.saved_desk(name, day)) for name, team, _ in self.people]
+        desks = [[desk for theirs, desk in seats if theirs == team] for team in teams]
+        return sum(len(self.office.patches_of(ours)) > 1 for ours in desks), 0
 
     @cache
     def best_seating(self, day, teams, free):
@@ -110,11 +113,11 @@ class Model:
     def best_score(self):
         office, best = self.office, None
         choices = [
-            [set(days) for days in itertools.combinations(range(5), n) if office.required[t] <= set(days)]
-            for t, n in office.day_counts.items()
+            list(filter(office.required[team].issubset, itertools.combinations(range(5), count)))
+            for team, count in office.day_counts.items()
         ]
         for chosen in itertools.product(*choices):
-            week = dict(zip(office.day_counts, chosen))
+            week = dict(zip(office.day_counts, map(set, chosen)))
             lost = sum(
                 bool(self.saved_desk(name, d)) and d not in week[team]
                 for name, team, _ in self.people
