@@ -162,7 +162,10 @@ fn Room.draw_seat(self, edit rng: Rng) -> Size {
 // Usually a desk beside a teammate. Otherwise any that suits, which is how someone gets from one
 // piece of equipment to another. Someone who has moved often tries to go back.
 fn Room.propose(self, seat: Size, edit rng: Rng) -> Size? {
-  if @saved_desks[seat] is some(desk) and desk != @seats[seat].desk and rng.chance(0.25) {
+  if @has_saved_desks
+      and @saved_desks[seat] is some(desk)
+      and desk != @seats[seat].desk
+      and rng.chance(0.25) {
     return desk
   }
 
@@ -182,10 +185,15 @@ fn Room.try_move(edit self, seat: Size, desk: Size, prices: Prices, tolerance: F
 
   team = @team_of(seat)
   other_team = occupant.map(other => @team_of(other))
-  var change = Scatter { moves: @added_moves(seat, origin, desk) }
-  if occupant is some(other) { change.moves += @added_moves(other, desk, origin) }
+  var change = Scatter {}
+  if @has_saved_desks {
+    change.moves = @added_moves(seat, origin, desk)
+    if occupant is some(other) { change.moves += @added_moves(other, desk, origin) }
+  }
+
   @swap_desks(origin, desk)
   if other_team == team {
+    if change.moves == 0 { return }
     if prices.move * F64(change.moves) > tolerance { return @swap_desks(origin, desk) }
     @total.moves += change.moves
     return
