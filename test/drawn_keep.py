@@ -172,7 +172,7 @@ def check(seed):
 
 
 seen = Counter()
-for seed in range(int(sys.argv[1]) if len(sys.argv) > 1 else 150):
+for seed in range(int(sys.argv[1]) if len(sys.argv) > 1 else 220):
     try:
         seen.update(check(seed))
     except Exception as error:
