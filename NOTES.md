@@ -1,17 +1,18 @@
 # Notes
 
 ## Open questions about the spec
-- Does a day still have "exactly its saved people" once one of them has left the roster, or their
-  team has been renamed? It doesn't, so a split on that day is mended, even if that moves people.
-- May `--save` name one of the three files? It's refused with 2, since that file would be lost.
+- May `--team`'s short report leave out that the team is split, or misses an overlap? The ticket's
+  form has no place for either, but rules 4 and 6 outrank it. So just then, the short report gains
+  MISSED OVERLAPS or SPLIT TEAMS, with that team's lines. Other teams' are left to their own reports
+  and to the long one.
 
 ## Rules that must always hold
 1. If my team is due in, I have exactly one desk that day.
 2. Nobody else is given my desk.
 3. My desk has all the equipment that I need.
-4. If my team is split across the floor, the report says so.
+4. If my team is split across the floor, the report says so, and so does my team's short one.
 5. My team is in on every weekday that it requires, and for exactly as many days as it asked.
-6. If two teams need to meet and share no day, the report says so.
+6. If two teams need to meet and share no day, the report says so, and so does each one's short one.
 7. I'm told that no plan exists only if none does.
 8. I'm told that no other week misses fewer overlaps only if none does.
 9. I'm never seated at a word with no digit, and nothing in the middle of a row hides the desks
@@ -23,11 +24,15 @@
 12. If I save a plan and keep it with the same three files, everyone has the same days and desks,
     whatever the seed.
 13. CHANGES lists everyone whose days or desks differ from the saved plan, with exactly what
-    differs, and nobody else.
+    differs, and nobody else. With `--team`, that's just those who are now in the team, and those
+    who have left the roster and were saved in it.
 14. No saved plan, however stale or edited, costs anyone their one desk, their equipment or a
     required day, or hides a split.
 15. If the three files get a plan without `--keep`, they get one with it, on the same seed.
 16. Only a run that exits with 0 changes the file that `--save` names.
+17. The short report has everyone in my team, with the same days and desks that the long one gives
+    for the same files and options.
+18. `--team` never changes the plan, or what `--save` writes.
 
 ## Other rules
 - Attendance is more even if the squares of the days' headcounts add up to less. A day may be left
@@ -35,6 +40,8 @@
 - If nobody who is in needs equipment, and each team could have a room of its own, none is split.
 - Equipment comes before sitting together. An equipped desk may go to someone who doesn't need it.
 - Each day is seated by itself, so a person's desk can differ from day to day.
+- A day no longer has "exactly its saved people" once one of them has left the roster, or their team
+  has been renamed. So a split on that day is mended, even if that moves people.
 - The report is printed before the plan is saved, so a run whose save fails has printed it.
 - A saved plan has LF line endings, and names just as the report has them, even one that a
   spreadsheet would take for a formula.
@@ -42,6 +49,10 @@
 - A saved desk that's gone, or that lacks what its person needs now, still counts as a move.
 - A split on a day that's seated as saved counts like any other when weeks are compared.
 - CHANGES spells a name as the roster does, or as the saved plan does for someone who has left.
+- An unknown `--team` is refused before any planning, so it exits with 2 even if no plan exists.
+- A short report's MISSED OVERLAPS counts just that team's, and has no closing line such as "No
+  other week misses fewer", since that's about the whole office's count.
+- Someone who has left, and was saved in a team that's now gone or renamed, is in no short report.
 - A team comes in whole. With `days` of 0 it never does, and its overlaps are listed as missed.
 - Nobody's days are ever cut. If they can't all be seated, no plan is printed.
 - A person is in one team, so a name may be on the roster only once.
