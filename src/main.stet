@@ -1,4 +1,4 @@
-// desks TEAMS ROSTER FLOOR [--keep FILE] [--save FILE]
+// desks TEAMS ROSTER FLOOR [--keep FILE] [--save FILE] [--team NAME]
 //
 // Reads the three files, makes a plan for the week and prints it.
 import cli
@@ -8,7 +8,7 @@ import ./floor
 import ./input
 import ./office { Office }
 import ./plan { Plan, has_no_plan }
-import ./planner
+import ./planner { Outcome }
 import ./report
 import ./routine { Routine }
 import ./saved { Saved }
@@ -24,9 +24,12 @@ data Options {
   seed: Int = 1,     // another number gives another plan
   save: cli.File?,   // also write the plan to this CSV file
   keep: cli.File?,   // start from a plan that was saved, and change as little as possible
+  team: Text?,       // print a short report for this team, in place of the long one
 }
 
-Options is cli.Cli { teams as "TEAMS", roster as "ROSTER", floor as "FLOOR" }
+Options is cli.Cli {
+  teams as "TEAMS", roster as "ROSTER", floor as "FLOOR", team as "--team NAME"
+}
 
 table Trouble | exit_code: u8 {
   no_plan     | 1
@@ -70,6 +73,22 @@ fn read_kept(options: Options) -> Saved? {
   file = try options.keep
   text = read_text(file)
   sheets.read_saved(text) catch e { fail mistake_in(file, e) }
+}
+
+// Returns none without --team.
+fn chosen_team(options: Options, office: Office) -> Size? {
+  claim if fails { fails Failure { trouble: :bad_input, .. } }
+
+  name = try options.team
+  office.find_team(name) else fail Failure {
+    trouble: :bad_input,
+    message: "{options.teams.text()} has no team called \"{name}\"",
+  }
+}
+
+fn report_for(outcome: Outcome, kept: Saved?, team: Size?) -> Text {
+  if team is some(chosen) { return report.of_team(outcome.plan, chosen) }
+  report.of_plan(outcome.plan, outcome.has_most_overlaps, kept)
 }
 
 // Saving over one of the three files would lose it.
@@ -116,9 +135,10 @@ fn run(options: Options) {
   claim if succeeds {
     any read_office returned office {
       any read_kept returned kept {
-        any planner.make returned outcome {
-          outcome.plan.office == office
-            and io.printed() == report.of_plan(outcome.plan, outcome.has_most_overlaps, kept).bytes
+        any chosen_team returned team {
+          any planner.make returned outcome {
+            outcome.plan.office == office and io.printed() == report_for(outcome, kept, team).bytes
+          }
         }
       }
     }
@@ -133,6 +153,7 @@ fn run(options: Options) {
 
   office = read_office(options)
   kept = read_kept(options)
+  team = chosen_team(options, office)
   if options.save is some(target) { check_is_no_input(target, options) }
   routine = if kept is some(earlier) { Routine.of(office, earlier) } else { Routine {} }
   outcome = planner.make(office, options.seed, routine) catch e {
@@ -150,7 +171,7 @@ fn run(options: Options) {
     }
   }
 
-  text = report.of_plan(outcome.plan, outcome.has_most_overlaps, kept)
+  text = report_for(outcome, kept, team)
   io.with_stdout(add => add(text)) catch e {
     fail Failure { trouble: :output_lost, message: "the output is incomplete: {e.text()}" }
   }

@@ -458,3 +458,56 @@ test "someone who changes teams trades desks" with scenarios {
       """
   })
 }
+
+test "--team prints one team's desks, and still saves everyone's" with scenarios {
+  roster = "Zoe,Design,lamp\nCy,Sales,arm\nBo,Design,\nDi,Sales,"
+  with_files(
+    "Design,2,Tue Thu,Sales\nSales,1,Tue,",
+    roster,
+    "A1 A2 A3 A4\nlamp: A1\narm: A4",
+    () => {
+      stdout = "TEAM Design: Tue, Thu\nZoe: Tue A1, Thu A1\nBo: Tue A2, Thu A2\n"
+      expect run_command("{arguments} --team Design --save plan.csv") == CommandResult { stdout }
+      expect read_file("plan.csv")
+        == "{plan_header}Zoe,Design,,A1,,A1,\nBo,Design,,A2,,A2,\nCy,Sales,,A4,,,\nDi,Sales,,A3,,,\n"
+    },
+  )
+}
+
+test "--team matches a name whatever its case and spacing" with scenarios {
+  name = each("customer  CARE", " Customer\tCare ", "Custo\u{200b}mer Care")
+  teams = "Design,1,Mon,\nCustomer Care,2,Mon Fri,\nLegal,1,Fri,"
+  roster = "Ann,Design,lamp\nCy,Customer Care,\nFlo,Legal,arm"
+  with_files(teams, roster, "A1 A2\nlamp: A1\narm: A2", () => {
+    expect run_command("{arguments} --team '{name}'")
+      == CommandResult { stdout: "TEAM Customer Care: Mon, Fri\nCy: Mon A2, Fri A1\n" }
+  })
+}
+
+test "a team that never comes in has no days" with scenarios {
+  with_files("Design,1,Wed,\nField,0,,", "Gus,Field,\nAnn,Design,\nEd,Field,", "A1", () => {
+    expect run_command("{arguments} --team Field")
+      == CommandResult { stdout: "TEAM Field: no days\nGus: no days\nEd: no days\n" }
+  })
+}
+
+fn unknown_team(name: Str) -> CommandResult {
+  CommandResult { exit_code: 2, stderr: "desks: teams.csv has no team called \"{name}\"\n" }
+}
+
+test "an unknown team is refused, and nothing is printed or saved" with scenarios {
+  name = each("Desgin", "Des", "Ann", "")
+  with_files("Design,1,Wed,\nField,0,,", "Gus,Field,\nAnn,Design,\nEd,Field,", "A1", () => {
+    expect run_command("{arguments} --team '{name}' --save plan.csv") == unknown_team(name)
+    expect read_file("plan.csv") is none
+  })
+}
+
+test "a team gets no report if another can't be seated, but its name is checked first"
+    with scenarios {
+  with_files("Design,1,,\nSales,1,,", "Ann,Design,\nCy,Sales,\nDi,Sales,", "A1", () => {
+    stderr = "desks: no plan exists: Sales needs 2 desks, and the floor has 1\n"
+    expect run_command("{arguments} --team Design") == CommandResult { exit_code: 1, stderr }
+    expect run_command("{arguments} --team Desgin") == unknown_team("Desgin")
+  })
+}

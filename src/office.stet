@@ -1,6 +1,7 @@
 // Everything that the office manager supplies. Teams, people and desks are known by their positions
 // in these lists.
 import ./floor { Desk, Floor }
+import ./input
 
 pub table Weekday | title: Str  | short: Str {
   monday          | "Monday"    | "Mon"
@@ -25,6 +26,18 @@ pub data Office { floor: Floor, teams: List<Team>, people: List<Person>, overlap
   where overlaps.all(overlap => overlap.first < teams.size and overlap.second < teams.size)
 
 pub fn Office.headcount(self, team: Int) -> Int { @people.count(person => person.team == team) }
+
+pub fn Office.find_team(self, name: Str) -> Size? {
+  key = input.key(name)
+  @teams.find_where(team => input.key(team.name) == key)
+}
+
+// In the roster's order.
+pub fn Office.members_of(self, team: Size) -> List<Size> {
+  List
+    .filled_by(@people.size, person => Size(person))
+    .filter(person => @people[person].team == team)
+}
 
 // Everyone, team by team, and in the roster's order within each.
 pub fn Office.people_by_team(self) -> List<Size> {

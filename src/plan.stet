@@ -71,6 +71,11 @@ pub spec fn no_plan_misses_fewer(office: Office, week: [List<Weekday>]) -> Bool 
   }
 }
 
+// In weekday order.
+pub fn Plan.days_of(self, team: Size) -> List<Weekday> {
+  Weekday.all.filter(day => @week[team].has(day))
+}
+
 // Returns none if that's a day at home.
 pub fn Plan.desk_name(self, person: Size, day: Weekday) -> Text? {
   claim @puts_at(person, day, result)

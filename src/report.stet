@@ -24,6 +24,25 @@ pub fn of_plan(plan: Plan, has_most_overlaps: Bool, kept: Saved? = none) -> Text
   sections.join("\n")
 }
 
+// The short report, for a team's lead to paste into a message.
+pub fn of_team(plan: Plan, team: Size) -> Text {
+  days = plan.days_of(team)
+  var text = day_line("TEAM {plan.office.teams[team].name}", days, day => "{day.short}")
+  for person in plan.office.members_of(team) {
+    text.add(day_line(plan.office.people[person].name, days, day => {
+      desk = plan.desk_name(person, day) else panic("everyone who is due in has a desk")
+      "{day.short} {desk}"
+    }))
+  }
+
+  text
+}
+
+fn day_line(label: Str, days: [Weekday], item: fn(Weekday) -> Text) -> Text {
+  if days.is_empty() { return "{label}: no days\n" }
+  "{label}: {days.map(day => item(day)).join(", ")}\n"
+}
+
 fn week_section(plan: Plan, tags: [Text]) -> Text {
   var rows: List<List<Text>> = [row_of(["Team", "Tag", "People"], day => "{day.short}")]
   for index, team in plan.office.teams {

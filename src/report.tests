@@ -28,3 +28,10 @@ test "with no overlap missed, there's no closing line" {
   expect of_plan(plan_with_b_on(:monday), each(true, false))
     .contains("\n\nMISSED OVERLAPS: 0 of 1\n\n")
 }
+
+test "a short report's days are in weekday order, however the plan holds them" {
+  seats = [Seat { person: 0, desk: 0 }]
+  plan = Plan.of(office_of("A,2,,", "a,A,", "x1"), [[:friday, :monday]], [seats, [], [], [], seats])
+    else panic("it's valid")
+  expect of_team(plan, 0) == "TEAM A: Mon, Fri\na: Mon x1, Fri x1\n"
+}
