@@ -511,3 +511,24 @@ test "a team gets no report if another can't be seated, but its name is checked 
     expect run_command("{arguments} --team Desgin") == unknown_team("Desgin")
   })
 }
+
+test "a short report owns up to its team's missed overlaps and splits, and no other's"
+    with scenarios {
+  missed = """
+    MISSED OVERLAPS: 1 of 2
+    Design and Legal: the days that they asked for have none in common
+
+    """
+  split = "SPLIT TEAMS: 1\nMonday: Design sits in 2 patches: A1 | A3\n"
+  (team, stdout) = each(
+    ("Design", "TEAM Design: Mon\nAnn: Mon A1\nBo: Mon A3\n\n{missed}\n{split}"),
+    ("Legal", "TEAM Legal: Tue\nDi: Tue A3\n\n{missed}"),
+    ("Sales", "TEAM Sales: Mon, Tue\nCy: Mon A2, Tue A2\n"),
+  )
+
+  teams = "Design,1,Mon,Sales;Legal\nSales,2,Mon Tue,Legal\nLegal,1,Tue,"
+  roster = "Ann,Design,lamp\nCy,Sales,dock\nBo,Design,arm\nDi,Legal,phone"
+  with_files(teams, roster, "A1 A2 ~ A3 .\nlamp: A1\narm: A3\nphone: A3\ndock: A2", () => {
+    expect run_command("{arguments} --team {team}") == CommandResult { stdout }
+  })
+}

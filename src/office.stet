@@ -22,6 +22,8 @@ pub data Person { name: Text, team: Size, needs: List<Text> = [] }
 // Two teams that hope to be in on the same day at least once a week.
 pub data Overlap { first: Size, second: Size } where first != second
 
+pub fn Overlap.involves(self, team: Size) -> Bool { @first == team or @second == team }
+
 pub data Office { floor: Floor, teams: List<Team>, people: List<Person>, overlaps: List<Overlap> }
   where overlaps.all(overlap => overlap.first < teams.size and overlap.second < teams.size)
 

@@ -48,6 +48,10 @@ pub fn Plan.missed_overlaps(self) -> List<Overlap> {
   })
 }
 
+pub fn Plan.missed_overlaps_of(self, team: Size) -> List<Overlap> {
+  @missed_overlaps().filter(overlap => overlap.involves(team))
+}
+
 pub spec fn missed_count(overlaps: [Overlap], week: [List<Weekday>]) -> Int {
   overlaps.count(overlap => is_missed(overlap, week))
 }
@@ -136,6 +140,12 @@ pub fn Plan.splits_on(self, day: Weekday) -> List<Split> {
   }
 
   splits
+}
+
+pub fn Plan.splits(self) -> List<Split> { Weekday.all.flat_map(day => @splits_on(day)) }
+
+pub fn Plan.splits_of(self, team: Size) -> List<Split> {
+  @splits().filter(split => split.team == team)
 }
 
 // Take any part of the floor, `here`, that has some of a team's people and not all. If none of

@@ -4,7 +4,7 @@ import ./capacity { Limit }
 import ./changes { Change }
 import ./maps
 import ./office { Office, Overlap, Weekday }
-import ./plan { Plan }
+import ./plan { Plan, Split }
 import ./saved { Saved }
 import ./shortage { Shortage }
 
@@ -14,7 +14,7 @@ pub fn of_plan(plan: Plan, has_most_overlaps: Bool, kept: Saved? = none) -> Text
   var sections: List<Text> = [
     week_section(plan, tags),
     overlap_section(plan, overlap_verdict(has_most_overlaps, is_kept: kept is not none)),
-    split_section(plan),
+    split_section(plan.office, plan.splits()),
   ]
 
   if kept is some(saved) { sections.push(change_section(plan, saved)) }
@@ -24,8 +24,24 @@ pub fn of_plan(plan: Plan, has_most_overlaps: Bool, kept: Saved? = none) -> Text
   sections.join("\n")
 }
 
-// The short report, for a team's lead to paste into a message.
+// The short report, for a team's lead to paste into a message. It may be all that they see, so if
+// the team misses an overlap or is split, it says so too.
 pub fn of_team(plan: Plan, team: Size) -> Text {
+  var sections: List<Text> = [team_section(plan, team)]
+
+  // There's no verdict, since another week might miss fewer of just this team's.
+  missed = plan.missed_overlaps_of(team)
+  hoped_count = plan.office.overlaps.count(overlap => overlap.involves(team))
+  if not missed.is_empty() {
+    sections.push(overlap_list(plan.office, missed, hoped_count))
+  }
+
+  splits = plan.splits_of(team)
+  if not splits.is_empty() { sections.push(split_section(plan.office, splits)) }
+  sections.join("\n")
+}
+
+fn team_section(plan: Plan, team: Size) -> Text {
   days = plan.days_of(team)
   var text = day_line("TEAM {plan.office.teams[team].name}", days, day => "{day.short}")
   for person in plan.office.members_of(team) {
@@ -57,16 +73,19 @@ fn week_section(plan: Plan, tags: [Text]) -> Text {
 
 fn overlap_section(plan: Plan, verdict: Str) -> Text {
   missed = plan.missed_overlaps()
-  var text = "MISSED OVERLAPS: {missed.size} of {plan.office.overlaps.size}\n"
-  if missed.is_empty() { return text }
+  text = overlap_list(plan.office, missed, plan.office.overlaps.size)
+  if missed.is_empty() { text } else { "{text}{verdict}\n" }
+}
 
-  teams = plan.office.teams
+fn overlap_list(office: Office, missed: [Overlap], hoped_count: Int) -> Text {
+  var text = "MISSED OVERLAPS: {missed.size} of {hoped_count}\n"
+  teams = office.teams
   for overlap in missed {
-    reason = why_missed(plan.office, overlap)
+    reason = why_missed(office, overlap)
     text.add("{teams[overlap.first].name} and {teams[overlap.second].name}: {reason}\n")
   }
 
-  "{text}{verdict}\n"
+  text
 }
 
 table overlap_verdict(has_most_overlaps: Bool, is_kept: Bool) -> Str {
@@ -83,15 +102,14 @@ fn why_missed(office: Office, overlap: Overlap) -> Str {
   }
 }
 
-fn split_section(plan: Plan) -> Text {
-  splits = Weekday.all.flat_map(day => plan.splits_on(day))
+fn split_section(office: Office, splits: [Split]) -> Text {
   var text = "SPLIT TEAMS: {splits.size}\n"
   for split in splits {
     patches = split.patches.map(patch => {
-      patch.sorted().map(desk => plan.office.floor.desks[desk].name).join(" ")
+      patch.sorted().map(desk => office.floor.desks[desk].name).join(" ")
     })
 
-    team = plan.office.teams[split.team].name
+    team = office.teams[split.team].name
     text.add("{split.day.title}: {team} sits in {patches.size} patches: {patches.join(" | ")}\n")
   }
 
