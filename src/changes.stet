@@ -11,11 +11,13 @@ pub type Change = joined | shifted(List<Shift>)
 
 pub data Notice { person: Size, change: Change }
 
-// For those on the roster, in the order of WHO SITS WHERE.
-pub fn notices(plan: Plan, saved: Saved) -> List<Notice> {
+// For those on the roster, or just those who are now in `team`, in the order of WHO SITS WHERE.
+pub fn notices(plan: Plan, saved: Saved, team: Size? = none) -> List<Notice> {
   // Everyone who is new or whose week differs is listed once, and nobody else is.
   claim every person in 0..plan.office.people.size {
-    result.any(notice => notice.person == person) == is_affected(plan, saved, person)
+    result.any(notice => notice.person == person)
+      == (is_affected(plan, saved, person)
+        and if team is some(chosen) { plan.office.people[person].team == chosen })
   }
 
   claim result.all_distinct(notice => notice.person)
@@ -28,25 +30,28 @@ pub fn notices(plan: Plan, saved: Saved) -> List<Notice> {
       any done in 0..at { people[done] == notice.person }
     }
 
+    if team is some(chosen) and plan.office.people[person].team != chosen { continue }
     if change_for(plan, saved, person) is some(change) { found.push(Notice { person, change }) }
   }
 
   found
 }
 
-// The names of those who are no longer on the roster, in the file's order.
-pub fn leavers(office: Office, saved: Saved) -> List<Text> {
+// The names of those who are no longer on the roster, in the file's order. With a `team`, it's just
+// those who were saved in it.
+pub fn leavers(office: Office, saved: Saved, team: Size? = none) -> List<Text> {
   claim every key, entry in saved.entries {
-    if not is_on_roster(office, key) { result.has(entry.name) }
+    if has_left(office, key, entry, team) { result.has(entry.name) }
   }
 
   claim every name in result {
-    any key, entry in saved.entries { entry.name == name and not is_on_roster(office, key) }
+    any key, entry in saved.entries { entry.name == name and has_left(office, key, entry, team) }
   }
 
   keys = office.people.map(person => input.key(person.name))
   var names = List<Text>()
   for key, entry in saved.entries {
+    if team is some(chosen) and not office.teams[chosen].is_called(entry.team) { continue }
     if not keys.has(key) { names.push(entry.name) }
   }
 
@@ -75,6 +80,13 @@ fn shifts_of(plan: Plan, person: Size, entry: Entry) -> List<Shift> {
   }
 
   shifts
+}
+
+spec fn has_left(office: Office, key: Text, entry: Entry, team: Size?) -> Bool {
+  not is_on_roster(office, key)
+    and if team is some(chosen) {
+      office.teams.get(chosen) is some(theirs) and input.key(theirs.name) == input.key(entry.team)
+    }
 }
 
 spec fn is_on_roster(office: Office, key: Text) -> Bool {

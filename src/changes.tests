@@ -28,3 +28,9 @@ test "people are listed team by team, and leavers in the file's order" {
     == [Notice { person: 2, change: :joined }, Notice { person: 0, change: :shifted(shifts) }]
   expect leavers(sample_plan().office, saved) == ["Zed", "Al"]
 }
+
+test "a leaver belongs to their saved team in any spelling, and to none if it's gone" {
+  saved = saved_of("Zed,a,,,,,\nCy,A,,,,,\nAl,Gone,,,,,\nEd,B\u{200b},,,,,\nDi,A,,,,,")
+  expect leavers(sample_plan().office, saved, team: 0) == ["Zed", "Di"]
+  expect leavers(sample_plan().office, saved, team: 1) == ["Ed"]
+}

@@ -87,7 +87,7 @@ fn chosen_team(options: Options, office: Office) -> Size? {
 }
 
 fn report_for(outcome: Outcome, kept: Saved?, team: Size?) -> Text {
-  if team is some(chosen) { return report.of_team(outcome.plan, chosen) }
+  if team is some(chosen) { return report.of_team(outcome.plan, chosen, kept) }
   report.of_plan(outcome.plan, outcome.has_most_overlaps, kept)
 }
 

@@ -460,18 +460,16 @@ test "someone who changes teams trades desks" with scenarios {
 }
 
 test "--team prints one team's desks, and still saves everyone's" with scenarios {
+  teams = "Design,2,Tue Thu,Sales\nSales,1,Tue,"
   roster = "Zoe,Design,lamp\nCy,Sales,arm\nBo,Design,\nDi,Sales,"
-  with_files(
-    "Design,2,Tue Thu,Sales\nSales,1,Tue,",
-    roster,
-    "A1 A2 A3 A4\nlamp: A1\narm: A4",
-    () => {
-      stdout = "TEAM Design: Tue, Thu\nZoe: Tue A1, Thu A1\nBo: Tue A2, Thu A2\n"
-      expect run_command("{arguments} --team Design --save plan.csv") == CommandResult { stdout }
-      expect read_file("plan.csv")
-        == "{plan_header}Zoe,Design,,A1,,A1,\nBo,Design,,A2,,A2,\nCy,Sales,,A4,,,\nDi,Sales,,A3,,,\n"
-    },
-  )
+  with_files(teams, roster, "A1 A2 A3 A4\nlamp: A1\narm: A4", () => {
+    stdout = "TEAM Design: Tue, Thu\nZoe: Tue A1, Thu A1\nBo: Tue A2, Thu A2\n"
+    expect run_command("{arguments} --team Design --save plan.csv") == CommandResult { stdout }
+    rows = "Zoe,Design,,A1,,A1,\nBo,Design,,A2,,A2,\nCy,Sales,,A4,,,\nDi,Sales,,A3,,,\n"
+    expect read_file("plan.csv") == "{plan_header}{rows}"
+    expect run_command("{arguments} --keep plan.csv --team Sales --seed 7")
+      == CommandResult { stdout: "TEAM Sales: Tue\nCy: Tue A4\nDi: Tue A3\n\nCHANGES: 0\n" }
+  })
 }
 
 test "--team matches a name whatever its case and spacing" with scenarios {
@@ -530,5 +528,52 @@ test "a short report owns up to its team's missed overlaps and splits, and no ot
   roster = "Ann,Design,lamp\nCy,Sales,dock\nBo,Design,arm\nDi,Legal,phone"
   with_files(teams, roster, "A1 A2 ~ A3 .\nlamp: A1\narm: A3\nphone: A3\ndock: A2", () => {
     expect run_command("{arguments} --team {team}") == CommandResult { stdout }
+  })
+}
+
+test "a short report's changes are for those who are in the team now, and its leavers"
+    with scenarios {
+  (team, stdout) = each(
+    (
+      "Design",
+      "TEAM Design: Mon\nAnn: Mon A1\nBo: Mon A2\nFlo: Mon A3\n\nCHANGES: 2\nFlo: new\nEd: left\n",
+    ),
+    (
+      "Sales",
+      "TEAM Sales: Mon\nCy: Mon B1\nDi: Mon B2\n\nCHANGES: 2\nDi: Mon A3 to B2\nGus: left\n",
+    ),
+  )
+
+  rows = """
+    Ann,Design,A1,,,,
+    Bo,Design,A2,,,,
+    Di,Design,A3,,,,
+    Ed,Design,B2,,,,
+    Cy,Sales,B1,,,,
+    Gus,Sales,,B1,,,
+    """
+  roster = "Ann,Design,\nBo,Design,\nCy,Sales,lamp\nDi,Sales,\nFlo,Design,"
+  with_files("Design,1,,\nSales,1,,", roster, "A1 A2 A3 . B1 B2\nlamp: B1", () => {
+    write_file("plan.csv", "{plan_header}{rows}")
+    expect run_command("{arguments} --keep plan.csv --team {team}") == CommandResult { stdout }
+  })
+}
+
+test "a split that was saved is in the short report, and the changes still come last"
+    with scenarios {
+  with_files("Design,1,,", "Ann,Design,\nBo,Design,", "A1 A2 A3", () => {
+    write_file("plan.csv", "{plan_header}Ann,Design,A1,,,,\nBo,Design,A3,,,,")
+    stdout = """
+      TEAM Design: Mon
+      Ann: Mon A1
+      Bo: Mon A3
+
+      SPLIT TEAMS: 1
+      Monday: Design sits in 2 patches: A1 | A3
+
+      CHANGES: 0
+
+      """
+    expect run_command("{arguments} --keep plan.csv --team Design") == CommandResult { stdout }
   })
 }

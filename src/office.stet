@@ -16,6 +16,8 @@ pub type DayCount = Int where 0 <= it <= 5
 // A team is in on `day_count` days a week, which include all of `required_days`.
 pub data Team { name: Text, day_count: DayCount, required_days: List<Weekday> = [] }
 
+pub fn Team.is_called(self, name: Str) -> Bool { input.key(@name) == input.key(name) }
+
 // Each of the `needs` is an `input.key`, like a desk's equipment.
 pub data Person { name: Text, team: Size, needs: List<Text> = [] }
 
@@ -30,8 +32,7 @@ pub data Office { floor: Floor, teams: List<Team>, people: List<Person>, overlap
 pub fn Office.headcount(self, team: Int) -> Int { @people.count(person => person.team == team) }
 
 pub fn Office.find_team(self, name: Str) -> Size? {
-  key = input.key(name)
-  @teams.find_where(team => input.key(team.name) == key)
+  @teams.find_where(team => team.is_called(name))
 }
 
 // In the roster's order.

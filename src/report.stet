@@ -26,7 +26,7 @@ pub fn of_plan(plan: Plan, has_most_overlaps: Bool, kept: Saved? = none) -> Text
 
 // The short report, for a team's lead to paste into a message. It may be all that they see, so if
 // the team misses an overlap or is split, it says so too.
-pub fn of_team(plan: Plan, team: Size) -> Text {
+pub fn of_team(plan: Plan, team: Size, kept: Saved? = none) -> Text {
   var sections: List<Text> = [team_section(plan, team)]
 
   // There's no verdict, since another week might miss fewer of just this team's.
@@ -38,6 +38,7 @@ pub fn of_team(plan: Plan, team: Size) -> Text {
 
   splits = plan.splits_of(team)
   if not splits.is_empty() { sections.push(split_section(plan.office, splits)) }
+  if kept is some(saved) { sections.push(change_section(plan, saved, team)) }
   sections.join("\n")
 }
 
@@ -116,12 +117,12 @@ fn split_section(office: Office, splits: [Split]) -> Text {
   text
 }
 
-fn change_section(plan: Plan, saved: Saved) -> Text {
-  var lines = changes.notices(plan, saved).map(notice => {
+fn change_section(plan: Plan, saved: Saved, team: Size? = none) -> Text {
+  var lines = changes.notices(plan, saved, team).map(notice => {
     "{plan.office.people[notice.person].name}: {of_change(notice.change)}\n"
   })
 
-  for name in changes.leavers(plan.office, saved) { lines.push("{name}: left\n") }
+  for name in changes.leavers(plan.office, saved, team) { lines.push("{name}: left\n") }
   "CHANGES: {lines.size}\n{lines.join("")}"
 }
 
