@@ -171,13 +171,14 @@ def check(seed):
     return kinds
 
 
-seen = Counter()
-for seed in range(int(sys.argv[1]) if len(sys.argv) > 1 else 220):
-    try:
-        seen.update(check(seed))
-    except Exception as error:
-        error.add_note(f"in earlier-{seed} and later-{seed}")
-        raise
+if __name__ == "__main__":
+    seen = Counter()
+    for seed in range(int(sys.argv[1]) if len(sys.argv) > 1 else 220):
+        try:
+            seen.update(check(seed))
+        except Exception as error:
+            error.add_note(f"in earlier-{seed} and later-{seed}")
+            raise
 
-# Drawing that came up with only easy offices would pass, and show nothing.
-assert len(seen) == 6 and min(seen.values()) >= 5, seen
+    # Drawing that came up with only easy offices would pass, and show nothing.
+    assert len(seen) == 6 and min(seen.values()) >= 5, seen
