@@ -24,13 +24,23 @@ pub fn notices(plan: Plan, saved: Saved, team: Size? = none) -> List<Notice> {
   claim every notice in result { is_exact(notice.change, plan, saved, notice.person) }
 
   var found = List<Notice>()
-  people = plan.office.people_by_team()
+  office = plan.office
+  people = if team is some(chosen) { office.members_of(chosen) } else { office.people_by_team() }
+  prove every index, person in office.people {
+    people.any(other => other == index) == if team is some(chosen) { person.team == chosen }
+  }
+
   for at, person in people {
     invariant every notice in found {
       any done in 0..at { people[done] == notice.person }
     }
 
-    if team is some(chosen) and plan.office.people[person].team != chosen { continue }
+    invariant every done in 0..at {
+      if is_affected(plan, saved, people[done]) {
+        found.any(notice => notice.person == people[done])
+      }
+    }
+
     if change_for(plan, saved, person) is some(change) { found.push(Notice { person, change }) }
   }
 

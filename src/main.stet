@@ -78,12 +78,21 @@ fn read_kept(options: Options) -> Saved? {
 // Returns none without --team.
 fn chosen_team(options: Options, office: Office) -> Size? {
   claim if fails { fails Failure { trouble: :bad_input, .. } }
+  claim if succeeds { (result is none) == (options.team is none) }
+  claim if options.team is some(wanted) {
+    fails == (office.find_team(wanted) is none)
+      and if succeeds { result == office.find_team(wanted) }
+  }
 
   name = try options.team
   office.find_team(name) else fail Failure {
     trouble: :bad_input,
     message: "{options.teams.text()} has no team called \"{name}\"",
   }
+}
+
+fn routine_for(office: Office, kept: Saved?) -> Routine {
+  if kept is some(earlier) { Routine.of(office, earlier) } else { Routine {} }
 }
 
 fn report_for(outcome: Outcome, kept: Saved?, team: Size?) -> Text {
@@ -144,7 +153,17 @@ fn run(options: Options) {
     }
   }
 
-  // Only the plan that was printed is saved, and only once all of its report has been.
+  // The plan is made from the files and the seed alone, so --team can't change it.
+  claim before planner.make(planned, seed, habits) {
+    seed == options.seed and any read_office returned office {
+      planned == office and any read_kept returned kept { habits == routine_for(office, kept) }
+    }
+  }
+
+  // Nothing is printed, and so nothing is saved, for a team that doesn't exist.
+  claim before io.with_stdout(_) { chosen_team returned _ }
+
+  // What's saved is the whole plan that was reported on, and only once the report is all printed.
   claim before save(plan, _) {
     io.with_stdout returned _ and any planner.make returned outcome { outcome.plan == plan }
   }
@@ -155,7 +174,7 @@ fn run(options: Options) {
   kept = read_kept(options)
   team = chosen_team(options, office)
   if options.save is some(target) { check_is_no_input(target, options) }
-  routine = if kept is some(earlier) { Routine.of(office, earlier) } else { Routine {} }
+  routine = routine_for(office, kept)
   outcome = planner.make(office, options.seed, routine) catch e {
     fail match e {
       shortage.Shortage(found) => {

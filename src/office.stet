@@ -32,11 +32,22 @@ pub data Office { floor: Floor, teams: List<Team>, people: List<Person>, overlap
 pub fn Office.headcount(self, team: Int) -> Int { @people.count(person => person.team == team) }
 
 pub fn Office.find_team(self, name: Str) -> Size? {
+  claim (result is none) == every team in @teams { input.key(team.name) != input.key(name) }
+  claim if result is some(team) { input.key(@teams[team].name) == input.key(name) }
+
   @teams.find_where(team => team.is_called(name))
 }
 
 // In the roster's order.
 pub fn Office.members_of(self, team: Size) -> List<Size> {
+  claim every person in result { person < @people.size and @people[person].team == team }
+  claim every index, person in @people {
+    if person.team == team { result.any(member => member == index) }
+  }
+
+  claim result.all_distinct(person => person)
+  claim every at in 1..result.size { result[at - 1] < result[at] }
+
   List
     .filled_by(@people.size, person => Size(person))
     .filter(person => @people[person].team == team)

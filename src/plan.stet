@@ -49,6 +49,12 @@ pub fn Plan.missed_overlaps(self) -> List<Overlap> {
 }
 
 pub fn Plan.missed_overlaps_of(self, team: Size) -> List<Overlap> {
+  claim every overlap in result { @office.overlaps.has(overlap) }
+  claim every overlap in @office.overlaps {
+    result.has(overlap)
+      == ((overlap.first == team or overlap.second == team) and is_missed(overlap, @week))
+  }
+
   @missed_overlaps().filter(overlap => overlap.involves(team))
 }
 
@@ -77,6 +83,18 @@ pub spec fn no_plan_misses_fewer(office: Office, week: [List<Weekday>]) -> Bool 
 
 // In weekday order.
 pub fn Plan.days_of(self, team: Size) -> List<Weekday> {
+  claim every day in Weekday.all { result.has(day) == @week[team].has(day) }
+  claim every at in 1..result.size { Int(result[at - 1]) < Int(result[at]) }
+
+  // Nobody in the team has a desk on a day that's left out, or lacks one on a day that's listed.
+  claim every index, person in @office.people {
+    if person.team == team {
+      every day in Weekday.all {
+        result.has(day) == @seating[Int(day)].any(seat => seat.person == index)
+      }
+    }
+  }
+
   Weekday.all.filter(day => @week[team].has(day))
 }
 
@@ -145,6 +163,15 @@ pub fn Plan.splits_on(self, day: Weekday) -> List<Split> {
 pub fn Plan.splits(self) -> List<Split> { Weekday.all.flat_map(day => @splits_on(day)) }
 
 pub fn Plan.splits_of(self, team: Size) -> List<Split> {
+  // A lead is told of every day on which their team is split, and of nobody else's desks.
+  claim every day in Weekday.all {
+    every split in @splits_on(day) {
+      if split.team == team { result.has(split) }
+    }
+  }
+
+  claim every split in result { split.team == team and @splits_on(split.day).has(split) }
+
   @splits().filter(split => split.team == team)
 }
 
