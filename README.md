@@ -60,6 +60,25 @@ wouldn't, mostly after a large change. For 200 people, one hire takes under a se
 that's badly out of date about five. If it finds no week near the saved one, it first looks for one
 just as it does without `--keep`, and so takes as long as that too.
 
+## One team's part
+
+    tmp/desks teams.csv roster.csv floor.txt --team Design
+
+`--team` prints a short report in place of the long one, ready to paste into a message. It has the
+team's days, and then each of its people's desks, in the roster's order. A team that never comes in
+has `no days` on each line.
+
+    TEAM Design: Tue, Thu
+    Ann: Tue A1, Thu A3
+    Bo: Tue A2, Thu A4
+
+If the team misses an overlap or is split, MISSED OVERLAPS or SPLIT TEAMS follows, with just its own
+lines. With `--keep`, CHANGES comes last, even if its count is 0. It has just those who are now in the
+team, and those who have left the roster and were saved in it.
+
+The name matches whatever its case and spacing, and one that no team has exits with 2. The whole
+office is still planned, just as it is without `--team`, and `--save` still writes all of it.
+
 ## The three files
 
 **teams.csv** has a row for each team. `days` is how many days a week it's in, and `required` has the
@@ -127,7 +146,8 @@ exactly the plans in which:
 - each team is in on its required weekdays, and for exactly its number of days
 
 **Proved,** for an office of any size:
-- When it's asked for a plan, the command exits with 0 only if it has printed the whole report.
+- When it's asked for a plan, the command exits with 0 only if it has printed the whole report, long
+  or short.
 - The command exits with 1, for "no plan exists", only if no plan at all would pass that check.
 - A week is marked as the best only if no plan that would pass misses fewer overlaps. That the report
   says "No other week misses fewer" only for such a week is only tested.
@@ -139,7 +159,14 @@ exactly the plans in which:
 - The list of changes has, once each, exactly the people on the roster who are new or whose week
   differs from the saved one, with just the days that differ, and both desks for each. The list of
   leavers has exactly the saved names that aren't on the roster. Which spellings are the same name,
-  and the order of the people, are only tested.
+  and the order of the people, are only tested. With `--team`, those lists have exactly the ones who
+  are now in the team, and the leavers who were saved in it.
+- With or without `--team`, the planner is given just the office, the seed and the kept plan, and the
+  plan that's saved is the one that was reported on.
+- `--team` picks a team of that name, and is refused exactly if there's none, before anything is
+  printed or saved.
+- The lists for a short report have exactly the team's people, once each and in the roster's order,
+  the days on which they have desks, in weekday order, and the team's own missed overlaps and splits.
 - No file is written until the whole report has been printed.
 - Every desk's name has a digit, so nobody is seated at a word that has none.
 - Two desks are neighbors exactly if they share a row or a column of the grid, with nothing but
@@ -157,6 +184,8 @@ The claims are beside the code, and src/proofs/ has the longer arguments about t
 - Reading the files, and turning the plan and those lists into text. Scripts check the printed report
   against the files, for five companies of 200 people and 120 desks (test/audit.py), and for small
   offices that are drawn at random, with odd floors and several needs for one person (test/drawn.py).
+- That a short report's text has the long one's days and desks, and that `--save` writes the same
+  bytes with it. test/short.py compares them for every team of the example, and of drawn offices.
 - The reasons that are given for a missed overlap or for having no plan.
 - That a plan is found at all, and that a chosen week then gets its desks. Small offices are compared
   with trying every week. A large one with scarce equipment may exit with 4 though it has a plan, as
