@@ -96,6 +96,12 @@ fn routine_for(office: Office, kept: Saved?) -> Routine {
 }
 
 fn report_for(outcome: Outcome, kept: Saved?, team: Size?) -> Text {
+  // It's the long report unless a team was asked for.
+  claim result == match team {
+    some(chosen) => report.of_team(outcome.plan, chosen, kept)
+    none => report.of_plan(outcome.plan, outcome.has_most_overlaps, kept)
+  }
+
   if team is some(chosen) { return report.of_team(outcome.plan, chosen, kept) }
   report.of_plan(outcome.plan, outcome.has_most_overlaps, kept)
 }
