@@ -135,8 +135,9 @@ Each day's map shows the same grid with a team's tag on each desk, or `___` wher
 ## How sure is it?
 
 The proofs start from the teams, the roster, the map's grid and any saved plan as they were read. They
-stop at the plan and its lists, before those are put into words. They don't rule out a crash, or a run
-that never ends.
+stop at the plan and its lists, such as the list of split teams. So reading the files, telling which
+spellings are the same name, and putting the right lists into the report and into words are only
+tested. The proofs don't rule out a crash, or a run that never ends.
 
 **Checked on every run,** with or without `--keep`, before anything is printed. It's proved that the
 report is made from a plan for your office that has passed the check, and that the check passes
@@ -145,38 +146,46 @@ exactly the plans in which:
 - everyone's desk has all the equipment that they need
 - each team is in on its required weekdays, and for exactly its number of days
 
-**Proved,** for an office of any size:
-- When it's asked for a plan, the command exits with 0 only if it has printed the whole report, long
-  or short.
-- The command exits with 1, for "no plan exists", only if no plan at all would pass that check.
-- A week is marked as the best only if no plan that would pass misses fewer overlaps. That the report
-  says "No other week misses fewer" only for such a week is only tested.
-- Trying other weeks never gives a worse plan than the first, by the orders above. So without
-  `--keep` it never misses more overlaps, and a first plan that has no split is kept as it is.
-  Counting lost days and moves is only tested.
-- With a saved plan, the search for days gives up only if the usual search does, given the same
-  office and random numbers.
-- The list of changes has, once each, exactly the people on the roster who are new or whose week
-  differs from the saved one, with just the days that differ, and both desks for each. The list of
-  leavers has exactly the saved names that aren't on the roster. Which spellings are the same name,
-  and the order of the people, are only tested. With `--team`, those lists have exactly the ones who
-  are now in the team, and the leavers who were saved in it.
-- With or without `--team`, the planner is given just the office, the seed and the kept plan, and the
-  plan that's saved is the one that was reported on.
-- `--team` picks a team of that name, and is refused exactly if there's none, before anything is
-  printed or saved.
-- The lists for a short report have exactly the team's people, once each and in the roster's order,
-  the days on which they have desks, in weekday order, and the team's own missed overlaps and splits.
-- No file is written until the whole report has been printed.
+**Proved,** for an office of any size.
+
+Of a run:
+- When it's asked for a plan, it exits with 0 only if it has printed the whole report, long or short.
+- It exits with 1, for "no plan exists", only if no plan at all would pass that check.
+- Nothing is saved until the whole report has been printed, and `--save` is handed the plan that was
+  reported on.
+
+Of the floor and the teams:
 - Every desk's name has a digit, so nobody is seated at a word that has none.
 - Two desks are neighbors exactly if they share a row or a column of the grid, with nothing but
-  aisles between them. So it goes both ways.
-- A day's list of split teams has every team whose desks fall into groups with no neighbors between
-  them, and no team that sits in one connected patch.
+  aisles between them.
+- A team is listed as split on a day exactly if its desks don't make one connected patch.
 - A split team's patches have just that team's desks, each once. Each patch is connected, and no two
   of them touch.
 - The list of missed overlaps has exactly the hoped-for pairs that share no day.
-- No two teams have the same tag.
+- No two teams have the same tag on the maps.
+
+Of the choice of week:
+- The search calls a week the best only if no plan misses fewer overlaps. That the report says "No
+  other week misses fewer" only for such a week is only tested.
+- Trying other weeks never gives a worse plan than the first, by the orders above. Without `--keep`,
+  a first plan that has no split is left as it is. Counting lost days and moves is only tested.
+
+With `--keep`:
+- A saved plan is never the reason that no week is found: the search gives up only after the usual
+  one has too. That the usual one then runs just as it would without `--keep`, on the same seed, is
+  only tested.
+- The list of changes has everyone on the roster who is new or whose week differs, once each, and
+  nobody else. It has just the days that differ, with the old and the new desk for each. The order of
+  the people is only tested.
+- The list of leavers has exactly the saved names that aren't on the roster.
+
+With `--team`:
+- It picks the team of that name. If there's none, it's refused before anything is printed or saved.
+- The search isn't told which team you asked for. It gets just the office, the seed and any saved plan.
+- The short report's lists have exactly the team's people, in the roster's order, its days, in weekday
+  order, and its own missed overlaps and splits.
+- Its changes are exactly those of the people who are now in the team, and its leavers are those who
+  were saved in it.
 
 The claims are beside the code, and src/proofs/ has the longer arguments about the searches.
 
@@ -194,9 +203,10 @@ The claims are beside the code, and src/proofs/ has the longer arguments about t
 - What `--save` writes, and that a save that fails at any one step leaves the old file.
 - That a plan that's saved and kept comes back the same, and that a day that's just as it was saved
   keeps its seats.
-- How close a plan stays to the saved one. Small offices that have drifted from their saved plans are
-  compared with every week and every seating (test/drawn_keep.py). test/keep.py adds a hire to each
-  of the example's teams, which costs no day, no split and at most three moves, and times each run.
+- How close a plan stays to the saved one. Offices of up to nine desks that have drifted from their
+  saved plans are compared with every week and every seating (test/drawn_keep.py). test/keep.py adds
+  a hire to each of the example's teams, which costs no day, no split and at most three moves, and
+  times each run.
 - How good a plan is. Offices of four teams are compared with every week and every seating, and
   test/rooms.py has two large ones with walled rooms. Each search stops after a fixed amount of work,
   so a large office may get a missed overlap or a split that some other plan avoids.
