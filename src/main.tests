@@ -153,6 +153,36 @@ test "a comment may be indented, and a desk's name may be just a number" with sc
   })
 }
 
+test "a team on two floors is split, if a comment or equipment is all that's between them"
+    with scenarios {
+  (roster, map, patches) = each(
+    (
+      "Ann,Design,lamp\nBo,Design,arm\nCy,Design,phone\nDi,Design,",
+      "# Floor 1\nA1 A2\n# Floor 2\nB1 B2\nlamp: A1\narm: A2\nphone: B1",
+      "A1 A2 | B1 B2",
+    ),
+    (
+      "Ann,Design,lamp\nBo,Design,arm",
+      "Floor 1:\nA1 A2\nlamp: A1\nphone: A2\nB1 B2\narm: B1",
+      "A1 | B1",
+    ),
+  )
+
+  with_files("Design,1,Mon,", roster, map, () => {
+    sections = """
+      SPLIT TEAMS: 1
+      Monday: Design sits in 2 patches: {patches}
+
+      THE DESKS
+      A1   A2
+      .    .
+      B1   B2
+
+      """
+    expect run_command(arguments).stdout.contains(sections)
+  })
+}
+
 test "a comma between two items doesn't lose them" with scenarios {
   problem = "line 2: the equipment's name can't have a comma in it"
   (needs, map, message) = each(
