@@ -147,10 +147,48 @@ fn last_desk(map: Str) -> Desk? {
   floor.desks.last()
 }
 
-test "two rows touch only across comments in words, and equipment that lists desks" {
-  passable: List<Text> = ["# by the window", "# note:", "lamp: a1", "\t # indented: a1 #2"]
-  others: List<Text> = ["", ".", "#", "## ##", " #---#", "Wing 2:"]
-  between = [each(passable + others), each(passable + others)]
-  floor = read("North:\n###\na1\n{between.join("\n")}\nb1\n###\nspare:")
-  expect floor.are_neighbors(0, 1) == between.all(line => passable.has(line))
+const other_lines: List<Text> = [
+  "",
+  " \t",
+  "# by the window",
+  "# note:",
+  "\t # indented: a1 #2",
+  "# c1 c2",
+  "#",
+  "## ##",
+  " #---#",
+  "Wing 2:",
+  "spare:",
+  "lamp: a0",
+  "arm: a0 b0",
+]
+
+test "two rows touch exactly if one is on the line after the other" (seed: u32) {
+  var rng = random.new(seed), lines = List<Text>(), row_lines = List<Int>()
+  for row in 0..rng.between(2, 5) {
+    lines.append(rng.sample(other_lines, rng.below(3)))
+    row_lines.push(lines.size)
+    lines.push("a{row} b{row}")
+  }
+
+  lines.append(rng.sample(other_lines, rng.below(3)))
+  floor = read(lines.join(each("\n", "\r\n")))
+  for a in 0..floor.desks.size {
+    for b in 0..floor.desks.size {
+      steps = (row_lines[a / 2] - row_lines[b / 2]).abs() + (a % 2 - b % 2).abs()
+      expect floor.are_neighbors(a, b) == (steps == 1)
+    }
+  }
+}
+
+test "a row of aisles joins just the rows that it touches" {
+  line = other_lines[each(0..other_lines.size)]
+  expect neighbors_of("a0 b0\n~ ~\na1 b1", "a0") == "a1 b0"
+  expect neighbors_of("a0 b0\n{each("~ ~\n{line}", "{line}\n~ ~")}\na1 b1", "a0") == "b0"
+}
+
+test "any lines between two rows are drawn as one row of gaps, and others aren't drawn" {
+  lines =
+    [other_lines[each(0..other_lines.size)], other_lines[each(0..other_lines.size)]].join("\n")
+  expect read("{lines}\na0 b0\n{lines}\na1 b1\n{lines}").rows == read("a0 b0\n. .\na1 b1").rows
 }

@@ -67,20 +67,18 @@ class Office:
         self.read_floor(floor)
 
     def read_floor(self, lines):
-        self.grid, equipped, follows_divider = [], [], False
-        for line in lines:
-            if re.fullmatch(r"\s*(#[\W_]*|[^#]*:\s*)?", line):
-                follows_divider = True
-            elif "#" in line:
+        self.grid, equipped, last_row_line = [], [], None
+        for number, line in enumerate(lines):
+            if "#" in line:
                 assert line.lstrip().startswith("#"), line
             elif ":" in line:
                 item, desks = line.split(":")
                 equipped += [(key(item), key(desk)) for desk in desks.split()]
-            else:
-                if follows_divider and self.grid:
+            elif line.strip():
+                if self.grid and number != last_row_line + 1:
                     self.grid.append(["."] * len(self.grid[0]))
                 self.grid.append(line.split())
-                follows_divider = False
+                last_row_line = number
 
         desks = [cell for row in self.grid for cell in row if cell not in (".", "~")]
         self.equipment = {desk: {item for item, at in equipped if at == key(desk)} for desk in desks}
