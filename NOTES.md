@@ -1,10 +1,9 @@
 # Notes
 
 ## Open questions about the spec
-- May `--team`'s short report leave out that the team is split, or misses an overlap? The ticket's
-  form has no place for either, but rules 4 and 6 outrank it. So just then, the short report gains
-  MISSED OVERLAPS or SPLIT TEAMS, with that team's lines. Other teams' are left to their own reports
-  and to the long one.
+- Does a row of `~` count as a "line between" two rows of desks? I took it that it doesn't. It's a
+  row itself, and README.md and the example have people talk across it. So it still joins the rows
+  on the lines just above and below it.
 
 ## Rules that must always hold
 1. If my team is due in, I have exactly one desk that day.
@@ -33,6 +32,7 @@
 17. The short report has everyone in my team, with the same days and desks that the long one gives
     for the same files and options.
 18. `--team` never changes the plan, or what `--save` writes.
+19. Desks in rows that have any line between them, other than a row of the map, are never neighbors.
 
 ## Other rules
 - Attendance is more even if the squares of the days' headcounts add up to less. A day may be left
@@ -64,10 +64,8 @@
 - The files are UTF-8. A CSV file has to have all of its columns, in any order. Other columns and
   empty rows are ignored.
 - A line ends with LF or CR LF. Any other line break inside a line of the map is refused.
-- A blank line between two rows of the map separates them, as a row of `.` would. So does a comment
-  with no words, such as `#####`, and a line with nothing after its colon, such as `South wing:`.
-  Other comments and lists of equipment don't. A heading with a comment, as in
-  `South wing: # quiet`, is refused.
+- However many lines separate two rows of the map, the report draws one row of `.` for them.
+- A heading with a comment, as in `South wing: # quiet`, is refused.
 - A desk's name is letters and digits, whose parts may be joined by a `-`, a `_`, or a `.` that comes
   before a digit. So a wall that's drawn as `|`, or that touches a name, is refused and not sat at.
   The digit that a name needs may be of any script.

@@ -117,6 +117,10 @@ refused, but a label such as `Room2` is taken for a desk. Write `.` for a space 
 A comment starts with `#` and has a line to itself, which may be indented. A `#` on any other line is
 refused, but a row that begins with `#` is taken for a comment. Write `.` for a wall.
 
+Two rows touch only if one is on the very next line after the other. A blank line, a comment, a
+heading or a list of equipment between them separates them, as a row of `.` would. So a note in the
+middle of a room divides the room.
+
 Each day's map shows the same grid with a team's tag on each desk, or `___` where it's free:
 
     THURSDAY: 3 of 5 desks in use

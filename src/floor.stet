@@ -62,22 +62,23 @@ pub fn read(text: Str) -> Floor {
   }
 
   var floor = Floor { desks: [], rows: [] }, desk_by_key = Map<Text, Size>()
-  var equipment_lines = List<(Int, Str)>(), follows_divider = false
+  var equipment_lines = List<(Int, Str)>(), last_row_index: Int? = none
   for index, line in text.lines() {
     invariant floor.is_unlinked()
 
     check_is_one_line(line, index + 1)
     check_has_no_stray_hash(line, index + 1)
-    if is_divider(line) {
-      follows_divider = true
-    } else if is_comment(line) {
+    if unicode.trim(line).is_empty() or is_comment(line) or heading_of(line) is not none {
       continue
-    } else if line.has(':') {
+    }
+
+    if line.has(':') {
       equipment_lines.push((index + 1, line))
     } else {
-      if follows_divider { floor.add_row_of_gaps() }
+      // Any line between two rows separates them, since it may be all that marks another floor.
+      if last_row_index != index - 1 { floor.add_row_of_gaps() }
       floor.add_row(line, index + 1, edit desk_by_key)
-      follows_divider = false
+      last_row_index = index
     }
   }
 
@@ -112,18 +113,12 @@ fn check_has_no_stray_hash(text: Str, line: Int) {
   }
 }
 
-// A blank line, a wall such as ##### or a heading such as "South wing:" separates two rows.
-fn is_divider(text: Str) -> Bool {
-  if is_comment(text) { return not has_letter_or_digit(text) }
-  drawn = unicode.trim(text)
-  drawn.is_empty() or drawn.cut(':') is (_, some(""))
+// Returns what's before the colon, for a line such as "South wing:" that has nothing after it.
+fn heading_of(text: Str) -> Str? {
+  if unicode.trim(text).cut(':') is (before, some("")) { before } else { none }
 }
 
 fn has_digit(text: Str) -> Bool { text.char_list().any(c => unicode.is_digit(c)) }
-
-fn has_letter_or_digit(text: Str) -> Bool {
-  text.char_list().any(c => unicode.is_letter(c) or unicode.is_digit(c))
-}
 
 fn Floor.add_row_of_gaps(edit self) {
   if @rows.first() is some(first) { @rows.push(List.filled(first.size, Cell.gap)) }

@@ -19,7 +19,7 @@ test "desks that share a side are neighbors, and those that share a corner aren'
 test "neighbors reach straight across aisles, but not across gaps or blank lines" {
   expect neighbors_of("a1 ~ ~ b1 . c1", "b1") == "a1"
   expect neighbors_of("a1 ~\n~ b1\nc1 .", "a1") == "c1"
-  expect neighbors_of("\na1\n\n\nb1\n# a comment\nc1\n\n", "b1") == "c1"
+  expect neighbors_of("\na1\n\n\nb1\nc1\n\n", "b1") == "c1"
 }
 
 test "equipment may be listed anywhere, in any case" {

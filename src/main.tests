@@ -145,11 +145,25 @@ test "a wall that's drawn as # doesn't hide half the floor" with scenarios {
 }
 
 test "a comment may be indented, and a desk's name may be just a number" with scenarios {
-  map = "# Floor #3: east side\n3.14 . 7\n  # by the window\nnorth-3 . .\nlamp: 3.14\n"
-  with_files("Design,1,Mon,", "Ann,Design,lamp\nBo,Design,", map, () => {
-    stdout = run_command(arguments).stdout
-    expect stdout.contains("SPLIT TEAMS: 0\n\nTHE DESKS\n3.14     .  7\nnorth-3  .  .\n\n")
-    expect stdout.contains("MONDAY: 2 of 3 desks in use\nDES  .  ___\nDES  .  .\n\n")
+  map = "# Floor #3: east side\n3.14 . 7\n  # by the window\nnorth-3 . .\n"
+  equipment = "lamp: 3.14\narm: north-3\n"
+  with_files("Design,1,Mon,", "Ann,Design,lamp\nBo,Design,arm", map + equipment, () => {
+    sections = """
+      SPLIT TEAMS: 1
+      Monday: Design sits in 2 patches: 3.14 | north-3
+
+      THE DESKS
+      3.14     .  7
+      .        .  .
+      north-3  .  .
+
+      MONDAY: 2 of 3 desks in use
+      DES  .  ___
+      .    .  .
+      DES  .  .
+
+      """
+    expect run_command(arguments).stdout.contains(sections)
   })
 }
 
