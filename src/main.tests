@@ -197,6 +197,14 @@ test "a team on two floors is split, if a comment or equipment is all that's bet
   })
 }
 
+test "a stray colon doesn't lose a row" with scenarios {
+  (map, line) = each(("A1 A2\nB1 B2:", 2), ("A1 . A2 ~ A3 :\nB1 B2 B3 B4 B5", 1))
+  hint = "drop the colon from a row, or put # before a heading"
+  with_files("Design,1,Mon,", "D1,Design,\nD2,Design,\nD3,Design,", map, () => {
+    expect_mistake("floor.txt, line {line}: this looks like a row that ends with a colon ({hint})")
+  })
+}
+
 test "a comma between two items doesn't lose them" with scenarios {
   problem = "line 2: the equipment's name can't have a comma in it"
   (needs, map, message) = each(
