@@ -141,6 +141,29 @@ test "no character that starts a word can hide the rest of a row, or of a list o
   }
 }
 
+test "no character at the end of a row can hide its desks" {
+  space = each("", " ")
+  for code in 0..=0xffff {
+    c = Char.of(u32(code)) else continue
+    floor = read("a1 b1\ny1 z1{space}{c}") catch _ { continue }
+    expect floor.desks.size == 4
+  }
+}
+
+test "a line that ends with a colon is a heading, unless it's a row of desks without it" (
+  seed: u32,
+) {
+  var rng = random.new(seed)
+  words = desk_names + ["2", "L2", ".", ".", "~", "~", "Floor", "wing", "|", "C1|C2"]
+  before = rng.sample(words, rng.below(4)).join(each(" ", "\t", "\u{a0}"))
+  map = "x1\n{each("", " ")}{before}{each(":", " : ")}\ny1"
+  if last_desk(before) is none {
+    expect read(map).rows == read("x1\n\ny1").rows
+  } else {
+    expect mistake_in(map).starts_with("2: this looks like a row")
+  }
+}
+
 // Returns none if the map is refused.
 fn last_desk(map: Str) -> Desk? {
   floor = read(map) catch _ { return none }
