@@ -65,7 +65,8 @@
   empty rows are ignored.
 - A line ends with LF or CR LF. Any other line break inside a line of the map is refused.
 - However many lines separate two rows of the map, the report draws one row of `.` for them.
-- A heading with a comment, as in `South wing: # quiet`, is refused.
+- A heading with a comment, as in `South wing: # quiet`, is refused. So is one that looks like a row,
+  whatever its length, and an empty list of equipment whose name could be a desk's, such as `usb3:`.
 - A desk's name is letters and digits, whose parts may be joined by a `-`, a `_`, or a `.` that comes
   before a digit. So a wall that's drawn as `|`, or that touches a name, is refused and not sat at.
   The digit that a name needs may be of any script.

@@ -117,6 +117,10 @@ refused, but a label such as `Room2` is taken for a desk. Write `.` for a space 
 A comment starts with `#` and has a line to itself, which may be indented. A `#` on any other line is
 refused, but a row that begins with `#` is taken for a comment. Write `.` for a wall.
 
+A line with nothing after its colon, such as `Floor 2:` or `South wing:`, is a heading. But it's
+refused if it would be a row with a desk in it without the colon. So a heading such as `L2:` is
+refused. Write `# L2` instead.
+
 Two rows touch only if one is on the very next line after the other. A blank line, a comment, a
 heading or a list of equipment between them separates them, as a row of `.` would. So a note in the
 middle of a room divides the room.

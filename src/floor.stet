@@ -68,11 +68,10 @@ pub fn read(text: Str) -> Floor {
 
     check_is_one_line(line, index + 1)
     check_has_no_stray_hash(line, index + 1)
-    if unicode.trim(line).is_empty() or is_comment(line) or heading_of(line) is not none {
-      continue
-    }
-
-    if line.has(':') {
+    if unicode.trim(line).is_empty() or is_comment(line) { continue }
+    if unicode.trim(line).cut(':') is (heading, some("")) {
+      check_is_no_row(heading, index + 1)
+    } else if line.has(':') {
       equipment_lines.push((index + 1, line))
     } else {
       // Any line between two rows separates them, since it may be all that marks another floor.
@@ -113,9 +112,13 @@ fn check_has_no_stray_hash(text: Str, line: Int) {
   }
 }
 
-// Returns what's before the colon, for a line such as "South wing:" that has nothing after it.
-fn heading_of(text: Str) -> Str? {
-  if unicode.trim(text).cut(':') is (before, some("")) { before } else { none }
+// A heading, such as "South wing:", is skipped. So a row with a stray colon would lose its desks.
+fn check_is_no_row(heading: Str, line: Int) {
+  names = unicode.words(heading).filter(word => word is not "." | "~")
+  if not names.is_empty() and names.all(name => is_desk_name(name)) {
+    hint = "drop the colon from a row, or put # before a heading"
+    fail Mistake { line, message: "this looks like a row that ends with a colon ({hint})" }
+  }
 }
 
 fn has_digit(text: Str) -> Bool { text.char_list().any(c => unicode.is_digit(c)) }
