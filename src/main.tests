@@ -435,6 +435,23 @@ test "a new hire sits with their team, and one person moves to make room" with s
   })
 }
 
+// Rows for people called `prefix` and a number, such as D1, each ending with `rest` of that number.
+fn numbered(prefix: Str, count: Size, rest: fn(Int) -> Text) -> Text {
+  List.filled_by(count, at => "{prefix}{at + 1},{rest(at + 1)}\n").join("")
+}
+
+test "teams trade rooms after a hire, so that none is split" with scenarios {
+  roster = numbered("D", 10, _ => "Design,") + numbered("S", 8, _ => "Sales,") + "Flo,Legal,"
+  rows = numbered("D", 8, n => "Design,A{n},,,,") + numbered("S", 8, n => "Sales,B{n},,,,")
+  map = "A1 A2 A3 A4 . B1 B2 B3 B4 B5 . C1\nA5 A6 A7 A8 . B6 B7 B8 B9 B10 . ."
+  with_files("Design,1,Mon,\nSales,1,Mon,\nLegal,1,Mon,", roster, map, () => {
+    write_file("plan.csv", "{plan_header}{rows}Flo,Legal,B10,,,,")
+    expect run_command("{arguments} --keep plan.csv --team Legal") == CommandResult {
+      stdout: "TEAM Legal: Mon\nFlo: Mon C1\n\nCHANGES: 1\nFlo: Mon B10 to C1\n",
+    }
+  })
+}
+
 test "the smaller team gives up its day, and takes one that gains an overlap" with scenarios {
   rows = """
     Ann,Design,A1,,,,
