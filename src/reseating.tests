@@ -39,6 +39,38 @@ test "a new hire who needs someone's desk gets it" {
   expect monday_score(office, "Ann,A,d4,,,,\nBo,A,d5,,,,", each(0..5)) == (0, 1)
 }
 
+// Rooms of any shape, and a team that fills or nearly fills each of most of them.
+fn office_with_own_rooms(seed: u32) -> Office {
+  var rng = random.new(seed), map = ""
+  for y in 0..rng.between(3, 6) {
+    map.add(
+      List.filled_by(8, x => if rng.chance(0.6) { "d{x}-{y} " } else { ". " }).join("") + "\n"
+    )
+  }
+
+  rooms = floor.read("{map}\ne1 . e2 e3 . . . .")
+  sizes = patches.find(rooms, List.filled_by(rooms.desks.size, desk => Size(desk)))
+    .map(room => max(room.size - rng.below(3), 1))
+  Office { ..plain_office(rng.sample(sizes, sizes.size - rng.below(2)), 5, 1), floor: rooms }
+}
+
+test "however soon it stops, no team is split if each could have a room of its own" (seed: u32) {
+  set_time_limit(120s)
+  office = office_with_own_rooms(seed)
+  saved = stale_plan(office, seed)
+  monday = Routine.of(office, saved).days[0]
+  teams = List.filled_by(office.teams.size, team => Size(team))
+  var rng = random.new(seed)
+  max_effort = each(0, 3_000_000)
+  seats =
+    seat(office, Distances(office.floor), monday, teams, 0, max_effort, edit rng).seating.seats
+  expect seats.map(seat => seat.person).sorted() == office.people_by_team()
+    and Set.of(seats.map(seat => seat.desk)).size == seats.size
+
+  (splits, moves) = seating_score(office, saved, :monday, seats)
+  expect if monday.is_repeated_by(office, teams) { moves == 0 } else { splits == 0 }
+}
+
 // These seeds are fixed, because nothing makes the search certain to find the best.
 test "the search does as well as trying every seating, on floors that allow both" {
   set_time_limit(120s)
