@@ -29,6 +29,21 @@ pub fn Floor.are_neighbors(self, a: Size, b: Size) -> Bool {
   @desks.get(a) is some(desk) and desk.neighbors.has(b)
 }
 
+// The same map, with gaps in place of the other desks. Each is now known by its position in
+// `desks`.
+pub fn Floor.only(self, desks: [Size]) -> Floor {
+  var floor = Floor {
+    desks: desks.map(desk => Desk { ..@desks[desk], neighbors: [] }),
+    rows: @rows.map(row => row.map(cell => {
+      :desk(desk) = cell else return cell
+      if desks.find(desk) is some(at) { Cell.desk(at) } else { Cell.gap }
+    })),
+  }
+
+  floor.link_neighbors()
+  floor
+}
+
 // In some row or column of the map, there's nothing between the two desks but aisles.
 pub spec fn are_adjacent(rows: [List<Cell>], a: Int, b: Int) -> Bool {
   (any row in rows { adjoin(row, a, b) })

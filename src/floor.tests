@@ -68,6 +68,11 @@ test "a heading or a wall between two rows doesn't vanish" {
   expect neighbors_of("A1 A2\n{each("South wing:", "#####", "# #")}\nB1 B2", "A1") == "A2"
 }
 
+test "a part of the floor keeps its desks' equipment, and their places on the map" {
+  expect read("a1 b1 ~ c1 d1\ne1 . . f1 g1\nlamp: a1 c1").only([1, 2, 5])
+    == read(". b1 ~ c1 .\n. . . f1 .\nlamp: c1")
+}
+
 type Symbol = desk | aisle | gap
 
 test "neighbors are in line, with only aisles between them" (symbols: [[Symbol; 4]; 4]) {

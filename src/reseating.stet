@@ -6,6 +6,7 @@ import ./office { Office }
 import ./patches
 import ./plan { Seat }
 import ./regrouping { Prices, Seating }
+import ./rooming
 import ./routine { SavedDay }
 import ./small_floor
 
@@ -30,15 +31,33 @@ pub fn seat(
   max_effort: Int,
   edit rng: Rng,
 ) -> Outcome {
-  var effort = 0
-  seats = if saved.is_repeated_by(office, teams) {
-    saved.seats_for(office, teams)
-  } else if office.floor.desks.size <= small_floor.max_desks {
-    small_floor.seat(office, saved, teams, edit effort)
-  } else {
+  if saved.is_repeated_by(office, teams) {
+    seats = saved.seats_for(office, teams)
+    return Outcome { seating: regrouping.assess(office, distances, seats, saved), effort: 0 }
+  }
+
+  first = seat_anew(office, distances, saved, teams, hoped_splits, max_effort, edit rng)
+  if first.seating.scatter.splits == 0 { return first }
+  by_room = rooming.improve(office, distances, saved, teams, first.seating, rng)
+  Outcome { seating: by_room.seating, effort: first.effort + by_room.effort }
+}
+
+// Like `seat`, but it takes no notice of rooms, or of a day that's just as it was saved.
+pub fn seat_anew(
+  office: Office,
+  distances: Distances,
+  saved: SavedDay,
+  teams: [Size],
+  hoped_splits: Int,
+  max_effort: Int,
+  edit rng: Rng,
+) -> Outcome {
+  if office.floor.desks.size > small_floor.max_desks {
     return search(office, distances, saved, teams, hoped_splits, max_effort, edit rng)
   }
 
+  var effort = 0
+  seats = small_floor.seat(office, saved, teams, edit effort)
   Outcome { seating: regrouping.assess(office, distances, seats, saved), effort }
 }
 

@@ -125,6 +125,18 @@ pub fn SavedDay.forced_moves(self, teams: [Size]) -> Int {
   teams.sum(team => @stranded.get(team) else 0)
 }
 
+// The same day on `Floor.only` these desks. Whoever had another can't have it back.
+pub fn SavedDay.within(self, office: Office, desks: [Size]) -> SavedDay {
+  var inside = SavedDay {}
+  for person, saved_desk in @desks {
+    desk = if saved_desk is some(outside) { desks.find(outside) } else { none }
+    inside.desks[person] = desk
+    if desk is none { inside.stranded.increment(office.people[person].team) }
+  }
+
+  inside
+}
+
 // The people in `teams` who could have their desks back, at those desks.
 pub fn SavedDay.seats_for(self, office: Office, teams: [Size]) -> List<Seat> {
   @desks.filter_map((person, desk) => {
