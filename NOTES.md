@@ -38,6 +38,8 @@
 - Attendance is more even if the squares of the days' headcounts add up to less. A day may be left
   empty if that gains an overlap or avoids a split.
 - If nobody who is in needs equipment, and each team could have a room of its own, none is split.
+  That holds with `--keep` too, in an office of any size, on every day but one that's seated as saved.
+  Teams may still share a room, if that moves fewer people. A room is any connected group of desks.
 - Equipment comes before sitting together. An equipped desk may go to someone who doesn't need it.
 - Each day is seated by itself, so a person's desk can differ from day to day.
 - A day no longer has "exactly its saved people" once one of them has left the roster, or their team

@@ -60,6 +60,10 @@ wouldn't, mostly after a large change. For 200 people, one hire takes under a se
 that's badly out of date about five. If it finds no week near the saved one, it first looks for one
 just as it does without `--keep`, and so takes as long as that too.
 
+In an office of any size, no team is split on a day when nobody who is in needs equipment and each
+team could have a room of its own, unless that day is seated as it was saved. So one hire may make
+whole teams trade rooms, with as few moves as it can find.
+
 ## One team's part
 
     tmp/desks teams.csv roster.csv floor.txt --team Design
@@ -215,6 +219,8 @@ The claims are beside the code, and src/proofs/ has the longer arguments about t
   saved plans are compared with every week and every seating (test/drawn_keep.py). test/keep.py adds
   a hire to each of the example's teams, which costs no day, no split and at most three moves, and
   times each run.
+- That no team is split if each could have a room. With `--keep`, test/drawn_rooms.py tries offices of
+  up to 30 rooms, and compares the moves with every seating for those of up to ten.
 - How good a plan is. Offices of four teams are compared with every week and every seating, and
   test/rooms.py has two large ones with walled rooms. Each search stops after a fixed amount of work,
   so a large office may get a missed overlap or a split that some other plan avoids.

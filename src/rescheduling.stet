@@ -8,6 +8,7 @@ import ./draft { Days, Draft }
 import ./office { Weekday }
 import ./plan { Plan, Seat, missed_count }
 import ./regrouping
+import ./rooming
 import ./routine { Routine }
 import ./schedule
 import ./trials { Trials }
@@ -199,15 +200,18 @@ fn Search.try_week(edit self, draft: Draft, edit rng: Rng) {
   @keep_unless_worse(week, seating)
 }
 
-// A trial is hasty, and may leave a team in one patch that straggles.
+// A trial is hasty, and may leave a team in one patch that straggles. And a day that avoided a
+// split by luck may have moved more teams than it had to.
 fn Search.round_off_patches(edit self, distances: Distances, edit rng: Rng) {
   claim @follows(old self)
 
   office = @best.office
   seating = Weekday.all.map(day => {
     (seats, saved) = (@best.seating[Int(day)], @routine.days[Int(day)])
-    if saved.is_repeated_by(office, schedule.teams_in(@best.week, day)) { return seats }
-    regrouping.improve(office, distances, seats, regrouping.full_effort, edit rng, saved).seats
+    teams = schedule.teams_in(@best.week, day)
+    if saved.is_repeated_by(office, teams) { return seats }
+    rounded = regrouping.improve(office, distances, seats, regrouping.full_effort, edit rng, saved)
+    rooming.improve(office, distances, saved, teams, rounded, rng).seating.seats
   })
 
   @keep_unless_worse(@best.week, seating)
