@@ -528,6 +528,61 @@ test "someone who changes teams trades desks" with scenarios {
   })
 }
 
+test "a small office gets no more splits than its equipment forces" with scenarios {
+  (teams, roster, map, stdout) = each(
+    (
+      "Design,1,Mon,\nLegal,1,Mon,",
+      "D1,Design,tablet\nD2,Design,\nD3,Design,\nD4,Design,tablet\nD5,Design,\nD6,Design,lamp\n"
+        + "D7,Design,\n",
+      "A1 . A3 A4 A5 . A7\nB1 B2 B3 B4 . B6 B7\nlamp: B2\ntablet: B1 B7\nphone: A5 A7",
+      "TEAM Legal: Mon\nL1: Mon A5\nL2: Mon A4\n",
+    ),
+    (
+      "Sales,1,Mon,\nDesign,1,Mon,\nLegal,1,Mon,",
+      numbered("S", 4, _ => "Sales,")
+        + "D1,Design,arm\nD2,Design,lamp\nD3,Design,\nD4,Design,lamp\n",
+      "A1 A2 A3 A4 A5 A6 A7 A8 . B1 B2\nlamp: A3 A8 B2\narm: A5 A6\nphone: A1 A7 B1",
+      "TEAM Legal: Mon\nL1: Mon A7\nL2: Mon A6\n",
+    ),
+  )
+
+  with_files(teams, "{roster}L1,Legal,phone\nL2,Legal,", map, () => {
+    expect run_command("{arguments} --team Legal --seed {each(1..=3)}") == CommandResult { stdout }
+  })
+}
+
+test "a small office gets the days that move nobody" with scenarios {
+  set_time_limit(120s)
+  teams = "Design,3,,\nSales,3,,\nLegal,2,,\nWeb,2,,\nFinance,3,Mon,"
+  roster = numbered("D", 3, _ => "Design,")
+    + numbered("S", 4, _ => "Sales,")
+    + numbered("L", 2, _ => "Legal,")
+    + numbered("W", 5, _ => "Web,")
+    + "Ann,Finance,\nBo,Finance,\nCy,Finance,"
+  map = "A1 . A3 . . .\nB1 B2 . B4 . .\nC1 . C3 . C5 C6\nD1 . . D4 . D6"
+  rows = """
+    Ann,Finance,C1,B2,D4,A3,C6
+    Bo,Finance,B1,B1,B4,B4,C5
+    Cy,Finance,D1,A1,C3,C3,D6
+    """
+  stdout = """
+    TEAM Finance: Mon, Tue, Fri
+    Ann: Mon C1, Tue B2, Fri C6
+    Bo: Mon B1, Tue B1, Fri C5
+    Cy: Mon D1, Tue A1, Fri D6
+
+    CHANGES: 3
+    Ann: Wed D4 to home, Thu A3 to home
+    Bo: Wed B4 to home, Thu B4 to home
+    Cy: Wed C3 to home, Thu C3 to home
+
+    """
+  with_files(teams, roster, map, () => {
+    write_file("plan.csv", "{plan_header}{rows}")
+    expect run_command("{arguments} --keep plan.csv --team Finance") == CommandResult { stdout }
+  })
+}
+
 test "--team prints one team's desks, and still saves everyone's" with scenarios {
   teams = "Design,2,Tue Thu,Sales\nSales,1,Tue,"
   roster = "Zoe,Design,lamp\nCy,Sales,arm\nBo,Design,\nDi,Sales,"
