@@ -105,7 +105,7 @@ class Report:
 
     def __init__(self, office, result, kept=None):
         assert (result.returncode, result.stderr) == (0, ""), result
-        self.office = office
+        self.office, self.lost, self.moves = office, 0, 0
         sections = [section.splitlines() for section in result.stdout.split("\n\n")]
         changes = sections.pop(3) if kept is not None else None
         week, missed, splits, desk_map, *day_maps, seats = sections
@@ -193,7 +193,7 @@ class Report:
     def check_changes(self, lines, kept):
         """Also counts the `lost` days and the `moves`."""
         saved = {key(name): desks for name, _, *desks in kept}
-        expected, self.lost, self.moves = [], 0, 0
+        expected = []
         for name, _, *desks in self.rows:
             if key(name) not in saved:
                 expected.append(f"{name}: new")

@@ -3,6 +3,7 @@
 and keeps the file. It audits each report, and compares it with every week and every seating. For a
 longer run, give it the number of offices."""
 import itertools
+import math
 import random
 import sys
 from collections import Counter
@@ -92,23 +93,47 @@ class Model:
             return self.best_seating(day, teams, frozenset(self.office.equipment))
         seats = [(team, self.saved_desk(name, day)) for name, team, _ in self.people]
         desks = [[desk for theirs, desk in seats if theirs == team] for team in teams]
-        return sum(len(self.office.patches_of(ours)) > 1 for ours in desks), 0
+        return sum(self.is_split(frozenset(ours)) for ours in desks), 0
 
     @cache
     def best_seating(self, day, teams, free):
         if not teams:
             return 0, 0
-        members = [person for person in self.people if person[1] == teams[0]]
+        if self.headcount(teams) > len(free):
+            return None
         found = []
-        for patch in itertools.combinations(free, len(members)):
-            rest = self.best_seating(day, teams[1:], free - set(patch))
-            is_split = len(self.office.patches_of(patch)) > 1
-            for desks in itertools.permutations(patch) if rest else []:
-                seats = list(zip(members, desks))
-                if all(needs <= self.office.equipment[desk] for (_, _, needs), desk in seats):
-                    moves = sum(self.saved_desk(p[0], day) not in ("", desk) for p, desk in seats)
-                    found.append((rest[0] + is_split, rest[1] + moves))
+        for patch in map(frozenset, itertools.combinations(free, self.headcount(teams[:1]))):
+            rest = self.best_seating(day, teams[1:], free - patch)
+            moves = self.fewest_moves(day, teams[0], patch)
+            if rest and moves < math.inf:
+                found.append((rest[0] + self.is_split(patch), rest[1] + moves))
         return min(found, default=None)
+
+    @cache
+    def is_split(self, desks):
+        return len(self.office.patches_of(desks)) > 1
+
+    @cache
+    def fewest_moves(self, day, team, desks):
+        """Gives the desks to the first of the team's people in every way."""
+        if not desks:
+            return 0
+        name, _, needs = [person for person in self.people if person[1] == team][len(desks) - 1]
+        moves = (
+            (self.saved_desk(name, day) not in ("", desk)) + self.fewest_moves(day, team, desks - {desk})
+            for desk in desks
+            if needs <= self.office.equipment[desk]
+        )
+        return min(moves, default=math.inf)
+
+    @cache
+    def lost_by(self, team, days):
+        names = [name for name, theirs, _ in self.people if theirs == team]
+        return sum(bool(self.saved_desk(name, d)) for name in names for d in range(5) if d not in days)
+
+    @cache
+    def headcount(self, teams):
+        return sum(team in teams for _, team, _ in self.people)
 
     def best_score(self):
         office, best = self.office, None
@@ -117,21 +142,23 @@ class Model:
             for team, count in office.day_counts.items()
         ]
         for chosen in itertools.product(*choices):
-            week = dict(zip(office.day_counts, map(set, chosen)))
-            lost = sum(
-                bool(self.saved_desk(name, d)) and d not in week[team]
-                for name, team, _ in self.people
-                for d in range(5)
-            )
-            missed = sum(not set.intersection(*map(week.get, pair)) for pair in office.hoped)
+            week = dict(zip(office.day_counts, chosen))
+            lost = sum(map(self.lost_by, week, chosen))
+            missed = sum(set(week[a]).isdisjoint(week[b]) for a, b in office.hoped)
             if best and (lost, missed) > best[:2]:
                 continue
-            days = [self.best_day(d, tuple(t for t in week if d in week[t])) for d in range(5)]
+            crowds = [tuple([t for t in week if d in week[t]]) for d in range(5)]
+            days = list(map(self.best_day, range(5), crowds))
             if None not in days:
-                squares = sum(sum(d in week[p[1]] for p in self.people) ** 2 for d in range(5))
+                squares = sum(self.headcount(crowd) ** 2 for crowd in crowds)
                 score = (lost, missed, *map(sum, zip(*days)), squares)
                 best = min(best or score, score)
         return best
+
+
+def score_of(report):
+    squares = sum(len(team_at) ** 2 for team_at in report.team_at)
+    return report.lost, len(report.missed), len(report.splits), report.moves, squares
 
 
 def check(seed):
@@ -159,8 +186,7 @@ def check(seed):
 
     report = Report(office, result, kept)
     assert read_plan(plan) == report.rows
-    squares = sum(len(team_at) ** 2 for team_at in report.team_at)
-    score = (report.lost, len(report.missed), len(report.splits), report.moves, squares)
+    score = score_of(report)
     assert score == best, (score, best)
 
     kinds = {kind for kind, count in zip(["lost", "missed", "split", "moves"], score) if count}
