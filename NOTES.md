@@ -33,6 +33,9 @@
     for the same files and options.
 18. `--team` never changes the plan, or what `--save` writes.
 19. Desks in rows that have any line between them, other than a row of the map, are never neighbors.
+20. With or without `--keep`, an office of up to five teams and 12 desks gets the best plan by
+    README.md's orders, on every seed.
+21. A day that's just as it was saved keeps its seats.
 
 ## Other rules
 - Attendance is more even if the squares of the days' headcounts add up to less. A day may be left
@@ -40,6 +43,7 @@
 - If nobody who is in needs equipment, and each team could have a room of its own, none is split.
   That holds with `--keep` too, in an office of any size, on every day but one that's seated as saved.
   Teams may still share a room, if that moves fewer people. A room is any connected group of desks.
+- An office's five teams, for the full search, include any that never come in.
 - Equipment comes before sitting together. An equipped desk may go to someone who doesn't need it.
 - Each day is seated by itself, so a person's desk can differ from day to day.
 - A day no longer has "exactly its saved people" once one of them has left the roster, or their team

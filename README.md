@@ -23,6 +23,9 @@ teams may trade days. That has a fixed amount of work, which adds up to about fi
 people. So a large office may keep a split that some other week avoids, or have less even days than it
 could.
 
+An office of up to five teams and 12 desks is searched in full, with or without `--keep`. It gets the
+best plan on every seed, which may take up to five seconds.
+
 ## Keeping a plan
 
     tmp/desks teams.csv roster.csv floor.txt --save plan.csv
@@ -54,11 +57,11 @@ the same plan back, on any seed. The report gains a section that says whom to te
     Cy: new
     Di: left
 
-The effort is bounded. An office of up to five teams and 12 desks is small enough to search in full.
-A larger one may lose a day, miss an overlap, keep a split or move someone where another plan
-wouldn't, mostly after a large change. For 200 people, one hire takes under a second, and a plan
-that's badly out of date about five. If it finds no week near the saved one, it first looks for one
-just as it does without `--keep`, and so takes as long as that too.
+The effort is bounded, so an office of more than five teams or 12 desks may lose a day, miss an
+overlap, keep a split or move someone where another plan wouldn't, mostly after a large change. For
+200 people, one hire takes under a second, and a plan that's badly out of date about five. If it
+finds no week near the saved one, it first looks for one just as it does without `--keep`, and so
+takes as long as that too.
 
 In an office of any size, no team is split on a day when nobody who is in needs equipment and each
 team could have a room of its own, unless that day is seated as it was saved. So one hire may make

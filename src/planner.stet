@@ -1,5 +1,5 @@
 // Makes a plan: first the days, and then each day's desks. If that splits a team, or there's a
-// saved plan to stay close to, it tries other weeks.
+// saved plan to stay close to, it tries other weeks. Last, a small office is searched in full.
 import random { Rng }
 import ./distances { Distances }
 import ./growing
@@ -34,7 +34,8 @@ pub fn make(office: Office, seed: Int, routine: Routine = Routine {}) -> Outcome
   })
 
   first = Plan.of(office, chosen.week, seating) else panic("the searches keep the rules")
-  plan = rescheduling.improve(first, distances, edit rng)
+  improved = rescheduling.improve(first, distances, edit rng)
+  plan = rescheduling.search_in_full(improved, distances, Routine {}, edit rng)
   Outcome { plan, has_most_overlaps: chosen.is_best }
 }
 
@@ -52,7 +53,8 @@ fn keep(office: Office, routine: Routine, edit rng: Rng) -> Plan {
 
   // The week and its seats have taken longer than usual, which leaves less time for other weeks.
   first = Plan.of(office, week, seating) else panic("the searches keep the rules")
-  rescheduling.improve(first, distances, edit rng, rescheduling.full_effort / 3, routine)
+  improved = rescheduling.improve(first, distances, edit rng, rescheduling.full_effort / 3, routine)
+  rescheduling.search_in_full(improved, distances, routine, edit rng)
 }
 
 const max_attempts = 12

@@ -11,10 +11,14 @@ import ./regrouping
 import ./rooming
 import ./routine { Routine }
 import ./schedule
+import ./small_floor
 import ./trials { Trials }
 
 const short_round = 2_000
 const long_round = 120_000  // These steps are enough to try every week for five teams.
+
+// The weeks grow up to tenfold with each team.
+const max_teams_in_full = 5
 
 // How good a plan is. Less is better, and the earlier fields matter most.
 data Rank { lost: Int, missed: Int, splits: Int, moves: Int, crowding: Int }
@@ -89,6 +93,28 @@ pub fn improve(
   search.best
 }
 
+// Returns the very best plan if the office is small, however much effort that takes. It leaves
+// `first` as it is unless another is better.
+pub fn search_in_full(first: Plan, distances: Distances, routine: Routine, edit rng: Rng) -> Plan {
+  claim is_no_worse(result, first, routine)
+  claim result == first or faults_of(result, routine) < faults_of(first, routine)
+
+  office = first.office
+  if office.teams.size > max_teams_in_full or office.floor.desks.size > small_floor.max_desks {
+    return first
+  }
+
+  rank = rank_of(first, routine)
+  trials = Trials.exact(office, distances, routine)
+  fewest_lost = List.filled_by(office.teams.size, team => routine.fewest_lost_by(office, team))
+  var search = Search { routine, fewest_lost, best: first, rank, trials }
+  var draft = Draft(office, capacity.basic_limits(office), office.overlaps)
+  search.try_every_week(edit draft, 0, fewest_lost.sum(), edit rng)
+  if search.rank >= rank { return first }
+  search.round_off_patches(distances, edit rng)
+  search.best
+}
+
 type Search {
   routine: read Routine,
   fewest_lost: List<Int>,  // by team
@@ -141,10 +167,7 @@ fn draw_turns(plan: Plan, blank: Draft, edit rng: Rng) -> List<Turn> {
 fn Search.find_promising(edit self, edit round: Round, depth: Size, lost: Int) -> Bool {
   claim identical(@best, old @best) and identical(@routine, old @routine)
 
-  if round.draft.excess > 0 or (lost, round.draft.missed) > (@rank.lost, @rank.missed) {
-    return false
-  }
-
+  if @is_dead_end(round.draft, lost) { return false }
   if depth == round.turns.size { return @is_promising(round.draft, lost) }
 
   team = round.turns[depth].team
@@ -160,6 +183,30 @@ fn Search.find_promising(edit self, edit round: Round, depth: Size, lost: Int) -
 
   round.draft.place(team, none)
   false
+}
+
+// Like `find_promising`, but it places the teams from `team` on, and tries each promising week.
+fn Search.try_every_week(edit self, edit draft: Draft, team: Size, lost: Int, edit rng: Rng) {
+  claim @follows(old self)
+
+  if @is_dead_end(draft, lost) { return }
+  if team == draft.choices.size {
+    if @is_promising(draft, lost) { @try_week(draft, edit rng) }
+    return
+  }
+
+  for days in copy draft.options[team] {
+    draft.place(team, days)
+    more_lost = @routine.lost_by(team, days) - @fewest_lost[team]
+    @try_every_week(edit draft, team + 1, lost + more_lost, edit rng)
+  }
+
+  draft.place(team, none)
+}
+
+// Placing more teams never frees a desk, or wins back a day or an overlap.
+fn Search.is_dead_end(self, draft: Draft, lost: Int) -> Bool {
+  draft.excess > 0 or (lost, draft.missed) > (@rank.lost, @rank.missed)
 }
 
 // Whether the week would beat the best, if those of its days that haven't been seated yet go well.

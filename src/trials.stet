@@ -9,6 +9,7 @@ import ./regrouping { Seating }
 import ./reseating
 import ./routine { Routine, SavedDay }
 import ./schedule
+import ./small_floor
 
 // There are many days to try, so each gets far less than a day of the first plan did.
 const max_attempts = 6
@@ -25,6 +26,7 @@ pub type Trials {
   office: read Office,
   distances: read Distances,
   routine: read Routine,
+  is_exact: Bool = false,
   by_crowd: Map<Crowd, Trial?> = Map(),      // It's none if those teams can't all be seated.
   always_split: Set<Size> = Set(),           // These are split even with the floor to themselves.
   pub readonly unavoidable_splits: Int = 0,  // How many splits those teams add to every week.
@@ -53,6 +55,14 @@ pub fn Trials.new(plan: Plan, distances: Distances, routine: Routine, edit rng: 
   }
 
   trials
+}
+
+// For a small floor. Every day gets its very best seats, and no hope rests on a search that may
+// miss.
+pub fn Trials.exact(office: Office, distances: Distances, routine: Routine) -> Trials {
+  require office.floor.desks.size <= small_floor.max_desks
+
+  Trials { office, distances, routine, is_exact: true }
 }
 
 pub fn Trials.crowd_on(self, week: [List<Weekday>], day: Weekday) -> Crowd {
@@ -86,7 +96,7 @@ fn Trials.run(edit self, crowd: Crowd, edit rng: Rng) -> Seating? {
   if capacity.broken_limit(@office, teams) is not none { return none }
 
   (hoped, _) = try @hoped_for(crowd)
-  if not @routine.is_blank() {
+  if @is_exact or not @routine.is_blank() {
     saved = if crowd.day is some(day) { @routine.days[Int(day)] } else { SavedDay {} }
     outcome = reseating.seat(@office, @distances, saved, teams, hoped, reseating_effort, edit rng)
     @effort += outcome.effort
