@@ -1,5 +1,6 @@
 // Finds the very best seating of a day on a small floor: the fewest splits, and then the fewest
 // moves from the saved desks.
+import ./floor { Floor }
 import ./office { Office }
 import ./patches
 import ./plan { Seat }
@@ -14,8 +15,16 @@ pub fn seat(office: Office, saved: SavedDay, teams: [Size], edit effort: Int) ->
   require office.floor.desks.size <= max_desks
 
   people = office.people_by_team().filter(person => teams.has(office.people[person].team))
-  var search = Search { office, saved, people }
-  search.explore(Partial {}, Cost {})
+  turns = List.filled_by(people.size, at => {
+    next_team = people.get(at + 1).map(next => office.people[next].team)
+    Turn {
+      choices: choices_for(office, saved, people[at]),
+      ends_team: next_team != office.people[people[at]].team,
+    }
+  })
+
+  var search = Search { floor: office.floor }
+  search.explore(turns, Partial {}, Cost {})
   effort += 1_000 * search.steps
   search.best?.seats else panic("there are suitable desks for the teams that are in")
 }
@@ -30,41 +39,52 @@ data Partial { taken: Int = 0, patch: Int = 0 }
 
 data Best { seats: List<Seat>, cost: Cost }
 
+// One person's turn to be seated.
+type Turn { choices: List<Choice>, ends_team: Bool }
+type Choice { seat: Seat, is_move: Bool }
+
+// Their saved desk comes first, since a good seating that's found early rules out most others.
+fn choices_for(office: Office, saved: SavedDay, person: Size) -> List<Choice> {
+  desks = office.floor.desks
+  List
+    .filled_by(desks.size, desk => Seat { person, desk: Size(desk) })
+    .filter(seat => office.people[person].is_suited_by(desks[seat.desk]))
+    .sorted_by(seat => saved.desk_of(person) != seat.desk)
+    .map(seat => Choice { seat, is_move: saved.is_move(seat) })
+}
+
 type Search {
-  office: read Office,
-  saved: read SavedDay,
-  people: List<Size>,
+  floor: read Floor,
   seats: List<Seat> = [],
   least_costs: Map<Partial, Cost> = Map(),
+  known_splits: List<Bool?> = List.filled(1 << max_desks, none),  // by patch
   best: Best? = none,
   steps: Int = 0,
 }
 
-// Tries every desk for each of the people who aren't in `seats`.
-fn Search.explore(edit self, partial: Partial, cost: Cost) {
+// Tries every choice for each of the `turns`.
+fn Search.explore(edit self, turns: [Turn], partial: Partial, cost: Cost) {
   if @best is some(best) and best.cost <= cost { return }
   if @least_costs.get(partial) is some(least) and least <= cost { return }
   @least_costs[partial] = cost
   @steps += 1
-  person = @people.get(@seats.size) else {
+  turn = turns.first() else {
     @best = Best { seats: @seats, cost }
     return
   }
 
-  team = @office.people[person].team
-  ends_team = @people.get(@seats.size + 1).map(next => @office.people[next].team) != team
-  for desk in @desks_for(person) {
-    bit = 1 << desk
+  for choice in turn.choices {
+    bit = 1 << choice.seat.desk
     if (partial.taken & bit) != 0 { continue }
 
-    seat = Seat { person, desk }
     patch = partial.patch | bit
-    @seats.push(seat)
+    @seats.push(choice.seat)
     @explore(
-      Partial { taken: partial.taken | bit, patch: if ends_team { 0 } else { patch } },
+      turns[1..],
+      Partial { taken: partial.taken | bit, patch: if turn.ends_team { 0 } else { patch } },
       Cost {
-        splits: cost.splits + Int(ends_team and @is_split(patch)),
-        moves: cost.moves + Int(@saved.is_move(seat)),
+        splits: cost.splits + Int(turn.ends_team and @is_split(patch)),
+        moves: cost.moves + Int(choice.is_move),
       },
     )
 
@@ -72,16 +92,10 @@ fn Search.explore(edit self, partial: Partial, cost: Cost) {
   }
 }
 
-// Their saved desk comes first, since a good seating that's found early rules out most others.
-fn Search.desks_for(self, person: Size) -> List<Size> {
-  desks = @office.floor.desks
-  List
-    .filled_by(desks.size, desk => Size(desk))
-    .filter(desk => @office.people[person].is_suited_by(desks[desk]))
-    .sorted_by(desk => @saved.desk_of(person) != desk)
-}
-
-fn Search.is_split(self, patch: Int) -> Bool {
+fn Search.is_split(edit self, patch: Int) -> Bool {
+  if @known_splits[patch] is some(known) { return known }
   desks = List.filled_by(max_desks, desk => Size(desk)).filter(desk => ((patch >> desk) & 1) == 1)
-  patches.find(@office.floor, desks).size > 1
+  is_split = patches.find(@floor, desks).size > 1
+  @known_splits[patch] = is_split
+  is_split
 }

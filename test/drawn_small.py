@@ -46,6 +46,17 @@ def free_week(rng):
     return teams, roster, floor, [row.split(",")[:2] + [day.pop() for day in days] for row in saved]
 
 
+def shuffled_week(rng):
+    """The slowest kind: any two teams fill most of the floor, and no saved desk is of much use."""
+    floor, desks = draw_floor(rng, [(16, 1), (7, 4)])
+    sizes = [rng.randint(3, 6) for _ in range(4)] + [1]
+    teams = [f"T{team},{day_count},," for team, day_count in enumerate([3, 2, 2, 2, 3])]
+    roster = [f"P{team}-{n},T{team}," for team in range(5) for n in range(sizes[team])]
+    days = [rng.sample(desks, 11) for _ in range(5)]
+    saved = rng.sample(roster, 11)
+    return teams, roster, floor, [row.split(",")[:2] + [day.pop() for day in days] for row in saved]
+
+
 def mixed_week(rng):
     """Five teams have overlaps, required days and needs, and perhaps a saved plan that's all wrong."""
     floor, desks = draw_floor(rng, [(12, 1), (4, 3), (7, 2), (5, 4)])
@@ -76,9 +87,10 @@ def check(draw, seed):
         assert score == best, (score, best)
 
 
-# Few offices defeat a search that relies on luck, so each range begins at one that does.
+# Few offices defeat a search that relies on luck, so the first three ranges begin at one that does.
 if __name__ == "__main__":
-    for draw, first, count in [(full_day, 74, 60), (free_week, 44, 2), (mixed_week, 0, 20)]:
+    ranges = [(full_day, 74, 60), (free_week, 44, 2), (shuffled_week, 44, 1), (mixed_week, 0, 20)]
+    for draw, first, count in ranges:
         for seed in range(first, first + count * (int(sys.argv[1]) if len(sys.argv) > 1 else 1)):
             try:
                 check(draw, seed)
