@@ -183,7 +183,10 @@ Of the choice of week:
 - The search calls a week the best only if no plan misses fewer overlaps. That the report says "No
   other week misses fewer" only for such a week is only tested.
 - Trying other weeks never gives a worse plan than the first, by the orders above. Without `--keep`,
-  a first plan that has no split is left as it is. Counting lost days and moves is only tested.
+  a first plan that has no split is left as it is, unless the office is small enough to search in
+  full. Counting lost days and moves is only tested.
+- The full search leaves a plan as it is, unless it has a better one. That it finds the best is only
+  tested.
 
 With `--keep`:
 - A saved plan is never the reason that no week is found: the search gives up only after the usual
@@ -208,6 +211,7 @@ The claims are beside the code, and src/proofs/ has the longer arguments about t
 - Reading the files, and turning the plan and those lists into text. Scripts check the printed report
   against the files, for five companies of 200 people and 120 desks (test/audit.py), and for small
   offices that are drawn at random, with odd floors and several needs for one person (test/drawn.py).
+- That any line between two rows separates them, and that a row that ends with a colon is refused.
 - That a short report's text has the long one's days and desks, and that `--save` writes the same
   bytes with it. test/short.py compares them for every team of the example, and of drawn offices.
 - The reasons that are given for a missed overlap or for having no plan.
@@ -222,11 +226,12 @@ The claims are beside the code, and src/proofs/ has the longer arguments about t
   saved plans are compared with every week and every seating (test/drawn_keep.py). test/keep.py adds
   a hire to each of the example's teams, which costs no day, no split and at most three moves, and
   times each run.
-- That no team is split if each could have a room. With `--keep`, test/drawn_rooms.py tries offices of
-  up to 30 rooms, and compares the moves with every seating for those of up to ten.
-- How good a plan is. Offices of four teams are compared with every week and every seating, and
-  test/rooms.py has two large ones with walled rooms. Each search stops after a fixed amount of work,
-  so a large office may get a missed overlap or a split that some other plan avoids.
+- That no team is split if each could have a room. With `--keep`, test/drawn_rooms.py tries offices
+  of up to 30 rooms, and compares the moves with every seating for those of up to ten.
+- How good a plan is. Offices of up to five teams and 12 desks are timed, and compared with every
+  week and every seating, with and without `--keep` (test/drawn_small.py). test/rooms.py has two
+  large ones with walled rooms. There each search stops after a fixed amount of work, so a large
+  office may get a missed overlap or a split that some other plan avoids.
 
 Nothing limits the time of a whole run. The search for a week starts again whenever its week turns
 out to be short of some mix of equipment.

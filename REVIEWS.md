@@ -1,5 +1,7 @@
 # Reviews
 
+Bugs 1 to 3 and gaps 1 and 13 have since been mended. The other gaps stay as they are.
+
 ## 2027-01-07, at 37aa8f8
 
 Two bugs, both with `--keep`. In neither is the report untrue: the plan is just worse than promised.

@@ -98,6 +98,7 @@ pub fn improve(
 pub fn search_in_full(first: Plan, distances: Distances, routine: Routine, edit rng: Rng) -> Plan {
   claim is_no_worse(result, first, routine)
   claim result == first or faults_of(result, routine) < faults_of(first, routine)
+  claim if first.office.teams.size > 5 or first.office.floor.desks.size > 12 { result == first }
 
   office = first.office
   if office.teams.size > max_teams_in_full or office.floor.desks.size > small_floor.max_desks {
