@@ -64,8 +64,8 @@ finds no week near the saved one, it first looks for one just as it does without
 takes as long as that too.
 
 In an office of any size, no team is split on a day when nobody who is in needs equipment and each
-team could have a room of its own, unless that day is seated as it was saved. So one hire may make
-whole teams trade rooms, with as few moves as it can find.
+team could have a room of its own, unless that day is seated as it was saved. A room is any connected
+group of desks. So one hire may make whole teams trade rooms, with as few moves as it can find.
 
 ## One team's part
 
@@ -130,7 +130,7 @@ refused. Write `# L2` instead.
 
 Two rows touch only if one is on the very next line after the other. A blank line, a comment, a
 heading or a list of equipment between them separates them, as a row of `.` would. So a note in the
-middle of a room divides the room.
+middle of a room divides the room. A row of `~` is a row like any other, so people talk across it.
 
 Each day's map shows the same grid with a team's tag on each desk, or `___` where it's free:
 
