@@ -4,6 +4,7 @@ import server/scenarios {
 }
 
 const arguments = "teams.csv roster.csv floor.txt"
+const plan_header = "name,team,Mon,Tue,Wed,Thu,Fri\n"
 
 // Takes the rows of the two CSV files, without their headers.
 fn with_files(teams: Str, roster: Str, map: Str, scene: fn()) {
@@ -17,10 +18,34 @@ fn with_files(teams: Str, roster: Str, map: Str, scene: fn()) {
   )
 }
 
-fn expect_refusal(teams: Str, roster: Str, exit_code: u8, message: Str) {
-  with_files(teams, roster, "x1 y1 z1\nlamp: x1\narm: x1", () => {
-    expect run_command(arguments) == CommandResult { exit_code, stderr: "desks: {message}\n" }
-  })
+// How a run ends when it prints no report.
+fn refusal(exit_code: u8, message: Str) -> CommandResult {
+  CommandResult { exit_code, stderr: "desks: {message}\n" }
+}
+
+// Writes these rows to plan.csv, and keeps it.
+fn run_keeping(rows: Str, options: Str = "") -> CommandResult {
+  write_file("plan.csv", "{plan_header}{rows}")
+  run_command("{arguments} --keep plan.csv {options}")
+}
+
+// The same, for a run that has to succeed.
+fn report_keeping(rows: Str, options: Str = "") -> Text {
+  ran = run_keeping(rows, options)
+  expect (ran.exit_code, ran.stderr[..]) == (0, "")
+  ran.stdout
+}
+
+// Rows for people called `prefix` and a number, such as D1, each ending with `rest` of that number.
+fn numbered(prefix: Str, count: Size, rest: fn(Int) -> Text) -> Text {
+  List.filled_by(count, at => "{prefix}{at + 1},{rest(at + 1)}\n").join("")
+}
+
+// The three lists, and then the rows of WHO SITS WHERE.
+fn outcome_of(report: Str) -> Text {
+  sections = report.split_text("\n\n").list()
+  seats = sections[10].lines()[2..].map(line => "{line}\n").join("")
+  "{sections[1]}\n{sections[2]}\n{sections[3]}\n{seats}"
 }
 
 test "the report has the week, what couldn't be arranged, the maps and the seats" with scenarios {
@@ -111,7 +136,9 @@ test "when no plan exists, it says what is short" with scenarios {
     ),
   )
 
-  expect_refusal(teams, roster, 1, "no plan exists: {reason}")
+  with_files(teams, roster, "x1 y1 z1\nlamp: x1\narm: x1", () => {
+    expect run_command(arguments) == refusal(1, "no plan exists: {reason}")
+  })
 }
 
 test "a mistake is reported with its file and line" with scenarios {
@@ -121,26 +148,24 @@ test "a mistake is reported with its file and line" with scenarios {
     ("A,1,,\nB,1,,", "a,A,", "teams.csv, line 3: nobody on the roster is in B"),
   )
 
-  expect_refusal(teams, roster, 2, message)
-}
-
-fn expect_mistake(message: Str) {
-  expect run_command(arguments) == CommandResult { exit_code: 2, stderr: "desks: {message}\n" }
+  with_files(teams, roster, "x1 y1 z1\nlamp: x1\narm: x1", () => {
+    expect run_command(arguments) == refusal(2, message)
+  })
 }
 
 test "nobody is seated in the kitchen" with scenarios {
   hint = "write . for a space that isn't a desk"
   with_files("Design,,Mon,", "Ann,Design,\nBo,Design,", "A1 Kitchen A2", () => {
-    expect_mistake("floor.txt, line 1: \"Kitchen\" needs a digit to be a desk's name ({hint})")
+    expect run_command(arguments)
+      == refusal(2, "floor.txt, line 1: \"Kitchen\" needs a digit to be a desk's name ({hint})")
   })
 }
 
 test "a wall that's drawn as # doesn't hide half the floor" with scenarios {
   roster = "Ann,Design,\nBo,Design,\nCy,Sales,\nDi,Sales,"
   with_files("Design,,Mon,\nSales,,Mon,", roster, "A1 A2 # A3 A4", () => {
-    expect_mistake(
-      "floor.txt, line 1: a # starts a comment, which needs a line to itself (write . for a wall)"
-    )
+    problem = "a # starts a comment, which needs a line to itself (write . for a wall)"
+    expect run_command(arguments) == refusal(2, "floor.txt, line 1: {problem}")
   })
 }
 
@@ -201,7 +226,8 @@ test "a stray colon doesn't lose a row" with scenarios {
   (map, line) = each(("A1 A2\nB1 B2:", 2), ("A1 . A2 ~ A3 :\nB1 B2 B3 B4 B5", 1))
   hint = "drop the colon from a row, or put # before a heading"
   with_files("Design,1,Mon,", "D1,Design,\nD2,Design,\nD3,Design,", map, () => {
-    expect_mistake("floor.txt, line {line}: this looks like a row that ends with a colon ({hint})")
+    expect run_command(arguments)
+      == refusal(2, "floor.txt, line {line}: this looks like a row that ends with a colon ({hint})")
   })
 }
 
@@ -212,7 +238,9 @@ test "a comma between two items doesn't lose them" with scenarios {
     ("lamp", "A1\nlamp, arm: A1", "floor.txt, {problem} (give each item a line of its own)"),
   )
 
-  with_files("Design,,Mon,", "Ann,Design,{needs}", map, () => expect_mistake(message))
+  with_files("Design,,Mon,", "Ann,Design,{needs}", map, () => {
+    expect run_command(arguments) == refusal(2, message)
+  })
 }
 
 test "an invisible character doesn't make a second person or a new need" with scenarios {
@@ -234,13 +262,9 @@ test "an invisible character doesn't make a second person or a new need" with sc
 
 test "a bad map, a missing file and a bad command line all exit with 2" with scenarios {
   with_files("A,1,,", "a,A,", "x1 x1", () => {
-    expect run_command(arguments) == CommandResult {
-      exit_code: 2,
-      stderr: "desks: floor.txt, line 1: desk x1 is on the map twice\n",
-    }
+    expect run_command(arguments) == refusal(2, "floor.txt, line 1: desk x1 is on the map twice")
 
-    expect run_command("teams.csv roster.csv gone")
-      == CommandResult { exit_code: 2, stderr: "desks: gone: no such file or folder\n" }
+    expect run_command("teams.csv roster.csv gone") == refusal(2, "gone: no such file or folder")
     expect run_command("teams.csv").exit_code == 2
     expect run_command("--help").stdout.contains("usage")
   })
@@ -253,8 +277,6 @@ test "a reader that goes away ends the tool with 141" with scenarios {
     expect process.wait_for_exit(1m) == 141
   })
 }
-
-const plan_header = "name,team,Mon,Tue,Wed,Thu,Fri\n"
 
 test "--save prints the usual report, and writes its rows as CSV" with scenarios {
   roster = "\"Park, Zoe\",Design,lamp\nCy,Sales,arm\nBo,Design,"
@@ -311,18 +333,9 @@ test "--save doesn't overwrite one of the three files" with scenarios {
   file = each("teams.csv", "roster.csv", "floor.txt")
   with_files("A,1,,", "a,A,", "x1", () => {
     before = read_file(file)
-    expect run_command("{arguments} --save ./{file}")
-      == CommandResult { exit_code: 2, stderr: "desks: --save would overwrite {file}\n" }
+    expect run_command("{arguments} --save ./{file}") == refusal(2, "--save would overwrite {file}")
     expect read_file(file) == before
   })
-}
-
-// Returns the report of a run that keeps these rows.
-fn report_keeping(rows: Str) -> Text {
-  write_file("plan.csv", "{plan_header}{rows}")
-  ran = run_command("{arguments} --keep plan.csv")
-  expect (ran.exit_code, ran.stderr[..]) == (0, "")
-  ran.stdout
 }
 
 test "--keep lists the changes after the splits, and doesn't promise the overlaps" with scenarios {
@@ -348,21 +361,11 @@ test "--keep lists the changes after the splits, and doesn't promise the overlap
 test "a mistake in the kept plan is reported with its file and line" with scenarios {
   with_files("Design,1,,", "Ann,Design,\nBo,Design,", "A1 A2", () => {
     expect run_command("{arguments} --keep plan.csv")
-      == CommandResult { exit_code: 2, stderr: "desks: plan.csv: no such file or folder\n" }
+      == refusal(2, "plan.csv: no such file or folder")
 
-    write_file("plan.csv", "{plan_header}Ann,Design,A1,,,,\nBo,Design,a1,,,,\n")
-    expect run_command("{arguments} --keep plan.csv") == CommandResult {
-      exit_code: 2,
-      stderr: "desks: plan.csv, line 3: desk a1 is also taken on Monday by line 2\n",
-    }
+    expect run_keeping("Ann,Design,A1,,,,\nBo,Design,a1,,,,\n")
+      == refusal(2, "plan.csv, line 3: desk a1 is also taken on Monday by line 2")
   })
-}
-
-// The three lists, and then the rows of WHO SITS WHERE.
-fn outcome_of(report: Str) -> Text {
-  sections = report.split_text("\n\n").list()
-  seats = sections[10].lines()[2..].map(line => "{line}\n").join("")
-  "{sections[1]}\n{sections[2]}\n{sections[3]}\n{seats}"
 }
 
 test "a plan that's saved and kept is the same on another seed" with scenarios {
@@ -435,20 +438,13 @@ test "a new hire sits with their team, and one person moves to make room" with s
   })
 }
 
-// Rows for people called `prefix` and a number, such as D1, each ending with `rest` of that number.
-fn numbered(prefix: Str, count: Size, rest: fn(Int) -> Text) -> Text {
-  List.filled_by(count, at => "{prefix}{at + 1},{rest(at + 1)}\n").join("")
-}
-
 test "teams trade rooms after a hire, so that none is split" with scenarios {
   roster = numbered("D", 10, _ => "Design,") + numbered("S", 8, _ => "Sales,") + "Flo,Legal,"
   rows = numbered("D", 8, n => "Design,A{n},,,,") + numbered("S", 8, n => "Sales,B{n},,,,")
   map = "A1 A2 A3 A4 . B1 B2 B3 B4 B5 . C1\nA5 A6 A7 A8 . B6 B7 B8 B9 B10 . ."
   with_files("Design,1,Mon,\nSales,1,Mon,\nLegal,1,Mon,", roster, map, () => {
-    write_file("plan.csv", "{plan_header}{rows}Flo,Legal,B10,,,,")
-    expect run_command("{arguments} --keep plan.csv --team Legal") == CommandResult {
-      stdout: "TEAM Legal: Mon\nFlo: Mon C1\n\nCHANGES: 1\nFlo: Mon B10 to C1\n",
-    }
+    expect report_keeping("{rows}Flo,Legal,B10,,,,", "--team Legal")
+      == "TEAM Legal: Mon\nFlo: Mon C1\n\nCHANGES: 1\nFlo: Mon B10 to C1\n"
   })
 }
 
@@ -577,10 +573,7 @@ test "a small office gets the days that move nobody" with scenarios {
     Cy: Wed C3 to home, Thu C3 to home
 
     """
-  with_files(teams, roster, map, () => {
-    write_file("plan.csv", "{plan_header}{rows}")
-    expect run_command("{arguments} --keep plan.csv --team Finance") == CommandResult { stdout }
-  })
+  with_files(teams, roster, map, () => { expect report_keeping(rows, "--team Finance") == stdout })
 }
 
 test "--team prints one team's desks, and still saves everyone's" with scenarios {
@@ -613,14 +606,11 @@ test "a team that never comes in has no days" with scenarios {
   })
 }
 
-fn unknown_team(name: Str) -> CommandResult {
-  CommandResult { exit_code: 2, stderr: "desks: teams.csv has no team called \"{name}\"\n" }
-}
-
 test "an unknown team is refused, and nothing is printed or saved" with scenarios {
   name = each("Desgin", "Des", "Ann", "")
   with_files("Design,1,Wed,\nField,0,,", "Gus,Field,\nAnn,Design,\nEd,Field,", "A1", () => {
-    expect run_command("{arguments} --team '{name}' --save plan.csv") == unknown_team(name)
+    expect run_command("{arguments} --team '{name}' --save plan.csv")
+      == refusal(2, "teams.csv has no team called \"{name}\"")
     expect read_file("plan.csv") is none
   })
 }
@@ -628,9 +618,10 @@ test "an unknown team is refused, and nothing is printed or saved" with scenario
 test "a team gets no report if another can't be seated, but its name is checked first"
     with scenarios {
   with_files("Design,1,,\nSales,1,,", "Ann,Design,\nCy,Sales,\nDi,Sales,", "A1", () => {
-    stderr = "desks: no plan exists: Sales needs 2 desks, and the floor has 1\n"
-    expect run_command("{arguments} --team Design") == CommandResult { exit_code: 1, stderr }
-    expect run_command("{arguments} --team Desgin") == unknown_team("Desgin")
+    expect run_command("{arguments} --team Design")
+      == refusal(1, "no plan exists: Sales needs 2 desks, and the floor has 1")
+    expect run_command("{arguments} --team Desgin")
+      == refusal(2, "teams.csv has no team called \"Desgin\"")
   })
 }
 
@@ -678,15 +669,13 @@ test "a short report's changes are for those who are in the team now, and its le
     """
   roster = "Ann,Design,\nBo,Design,\nCy,Sales,lamp\nDi,Sales,\nFlo,Design,"
   with_files("Design,1,,\nSales,1,,", roster, "A1 A2 A3 . B1 B2\nlamp: B1", () => {
-    write_file("plan.csv", "{plan_header}{rows}")
-    expect run_command("{arguments} --keep plan.csv --team {team}") == CommandResult { stdout }
+    expect report_keeping(rows, "--team {team}") == stdout
   })
 }
 
 test "a split that was saved is in the short report, and the changes still come last"
     with scenarios {
   with_files("Design,1,,", "Ann,Design,\nBo,Design,", "A1 A2 A3", () => {
-    write_file("plan.csv", "{plan_header}Ann,Design,A1,,,,\nBo,Design,A3,,,,")
     stdout = """
       TEAM Design: Mon
       Ann: Mon A1
@@ -698,6 +687,6 @@ test "a split that was saved is in the short report, and the changes still come 
       CHANGES: 0
 
       """
-    expect run_command("{arguments} --keep plan.csv --team Design") == CommandResult { stdout }
+    expect report_keeping("Ann,Design,A1,,,,\nBo,Design,A3,,,,", "--team Design") == stdout
   })
 }
