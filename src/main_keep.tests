@@ -82,6 +82,48 @@ test "a day that's just as it was saved keeps its split, and its days cost an ov
   })
 }
 
+test "a split is mended on the day that a leaver was in, and stays on the other" with scenarios {
+  rows = "Ann,Design,A1,A1,,,\nBo,Design,A3,A3,,,\nCy,Legal,A2,,,,"
+  with_files("Design,2,,", "Ann,Design,lamp\nBo,Design,", "A1 A2 A3\nlamp: A1", () => {
+    expect report_keeping(rows) == """
+      THE WEEK
+      Team          Tag  People  Mon  Tue  Wed  Thu  Fri
+      Design        DES       2   in   in    -    -    -
+      Desks in use                 2    2    0    0    0
+
+      MISSED OVERLAPS: 0 of 0
+
+      SPLIT TEAMS: 1
+      Tuesday: Design sits in 2 patches: A1 | A3
+
+      CHANGES: 2
+      Bo: Mon A3 to A2
+      Cy: left
+
+      THE DESKS
+      A1   A2   A3
+
+      MONDAY: 2 of 3 desks in use
+      DES  DES  ___
+
+      TUESDAY: 2 of 3 desks in use
+      DES  ___  DES
+
+      WEDNESDAY: nobody is in
+
+      THURSDAY: nobody is in
+
+      FRIDAY: nobody is in
+
+      WHO SITS WHERE
+      Name  Team    Mon  Tue  Wed  Thu  Fri  Needs
+      Ann   Design  A1   A1   -    -    -    lamp
+      Bo    Design  A2   A3   -    -    -
+
+      """
+  })
+}
+
 test "a new hire sits with their team, and one person moves to make room" with scenarios {
   rows = """
     Ann,Design,A1,,,,
@@ -116,6 +158,23 @@ test "teams trade rooms after a hire, so that none is split" with scenarios {
   with_files("Design,1,Mon,\nSales,1,Mon,\nLegal,1,Mon,", roster, map, () => {
     expect report_keeping("{rows}Flo,Legal,B10,,,,", "--team Legal")
       == "TEAM Legal: Mon\nFlo: Mon C1\n\nCHANGES: 1\nFlo: Mon B10 to C1\n"
+  })
+}
+
+test "a team goes on sharing its room, while two others trade theirs" with scenarios {
+  teams = "Design,1,Mon,\nSales,1,Mon,\nWeb,1,Mon,\nLegal,1,Mon,"
+  roster = numbered("D", 7, _ => "Design,")
+    + numbered("S", 6, _ => "Sales,")
+    + numbered("W", 3, _ => "Web,")
+    + "Ann,Legal,\nBo,Legal,"
+  rows = numbered("D", 6, n => "Design,A{n},,,,")
+    + numbered("S", 6, n => "Sales,B{n},,,,")
+    + numbered("W", 3, n => "Web,C{n},,,,")
+    + "Ann,Legal,C4,,,,\nBo,Legal,C5,,,,"
+  map = "A1 A2 A3 A4 A5 A6 . B1 B2 B3 B4 B5 B6 B7 . C1 C2 C3 C4 C5 . E1 E2"
+  with_files(teams, roster, map, () => {
+    expect report_keeping(rows, "--team Legal")
+      == "TEAM Legal: Mon\nAnn: Mon C4\nBo: Mon C5\n\nCHANGES: 0\n"
   })
 }
 

@@ -31,7 +31,7 @@ test "a wall that's drawn as # doesn't hide half the floor" with scenarios {
 }
 
 test "a stray colon doesn't lose a row" with scenarios {
-  (map, line) = each(("A1 A2\nB1 B2:", 2), ("A1 . A2 ~ A3 :\nB1 B2 B3 B4 B5", 1))
+  (map, line) = each(("A1 A2\nB1 B2:", 2), ("A1 . A2 ~ A3 :\nB1 B2 B3 B4 B5", 1), ("L2:\nA1\n", 1))
   hint = "drop the colon from a row, or put # before a heading"
   with_files("Design,1,Mon,", "D1,Design,\nD2,Design,\nD3,Design,", map, () => {
     expect run_command(arguments)

@@ -1,5 +1,5 @@
 // What the long report says, and what is said when no plan exists.
-import server/scenarios { CommandResult, run_command }
+import server/scenarios { CommandResult, run_command, write_file }
 import ./main { arguments, numbered, refusal, with_files }
 
 test "the report has the week, what couldn't be arranged, the maps and the seats" with scenarios {
@@ -42,6 +42,58 @@ test "the report has the week, what couldn't be arranged, the maps and the seats
       Bo    Design  A3   -    -    -    -    arm
       Cy    Sales   A2   A2   -    -    -    dock
       Di    Legal   -    A3   -    -    -    phone
+
+      """
+    expect run_command(arguments) == CommandResult { stdout }
+  })
+}
+
+test "the files may have their columns in any order, and their names in any case" with scenarios {
+  teams = "Meets,Team,Required,Days\r\ndesktop; sales east,Design,Monday,\r\n,Desktop,tue,1\r\n"
+    + ",Sales East,,3\r\n"
+  roster = "Team,Phone,Name,Needs\r\ndesign,12,Ann,Lamp\r\n,,,\r\nDesktop,13,Bo,lamp\r\n"
+    + "Sales East,14,Cy,lamp\r\n"
+  with_files("", "", "A1 A2\nlamp: A1\n", () => {
+    write_file("teams.csv", teams)
+    write_file("roster.csv", roster)
+    stdout = """
+      THE WEEK
+      Team          Tag   People  Mon  Tue  Wed  Thu  Fri
+      Design        DES        1   in    -    -    -    -
+      Desktop       DES2       1    -   in    -    -    -
+      Sales East    SE         1    -    -   in   in   in
+      Desks in use                  1    1    1    1    1
+
+      MISSED OVERLAPS: 2 of 2
+      Design and Desktop: the days that they asked for have none in common
+      Design and Sales East: no day that they could share has the desks for both
+      No other week misses fewer.
+
+      SPLIT TEAMS: 0
+
+      THE DESKS
+      A1   A2
+
+      MONDAY: 1 of 2 desks in use
+      DES  ___
+
+      TUESDAY: 1 of 2 desks in use
+      DES2  ___
+
+      WEDNESDAY: 1 of 2 desks in use
+      SE   ___
+
+      THURSDAY: 1 of 2 desks in use
+      SE   ___
+
+      FRIDAY: 1 of 2 desks in use
+      SE   ___
+
+      WHO SITS WHERE
+      Name  Team        Mon  Tue  Wed  Thu  Fri  Needs
+      Ann   Design      A1   -    -    -    -    lamp
+      Bo    Desktop     -    A1   -    -    -    lamp
+      Cy    Sales East  -    -    A1   A1   A1   lamp
 
       """
     expect run_command(arguments) == CommandResult { stdout }
@@ -95,6 +147,15 @@ test "when no plan exists, it says what is short" with scenarios {
   })
 }
 
+test "two teams that must be in on one day can't share its only lamp" with scenarios {
+  reason = "the teams that have to be in on Friday (Design, Sales) need 2 desks with lamp, "
+    + "and the floor has 1"
+  roster = "Ann,Design,lamp\nCy,Sales,lamp"
+  with_files("Design,1,Fri,\nSales,1,Fri,", roster, "A1 A2 A3\nlamp: A1", () => {
+    expect run_command(arguments) == refusal(1, "no plan exists: {reason}")
+  })
+}
+
 test "a comment may be indented, and a desk's name may be just a number" with scenarios {
   map = "# Floor #3: east side\n3.14 . 7\n  # by the window\nnorth-3 . .\n"
   equipment = "lamp: 3.14\narm: north-3\n"
@@ -115,6 +176,48 @@ test "a comment may be indented, and a desk's name may be just a number" with sc
 
       """
     expect run_command(arguments).stdout.contains(sections)
+  })
+}
+
+test "a team sits together across a row of aisles" with scenarios {
+  map = "A1 ~ A2\n~ ~ ~\nB1 . B2\nlamp: A1\narm: A2\nphone: B1\n"
+  with_files("Design,1,Mon,", "Ann,Design,lamp\nBo,Design,arm\nCy,Design,phone", map, () => {
+    stdout = """
+      THE WEEK
+      Team          Tag  People  Mon  Tue  Wed  Thu  Fri
+      Design        DES       3   in    -    -    -    -
+      Desks in use                 3    0    0    0    0
+
+      MISSED OVERLAPS: 0 of 0
+
+      SPLIT TEAMS: 0
+
+      THE DESKS
+      A1   ~  A2
+      ~    ~  ~
+      B1   .  B2
+
+      MONDAY: 3 of 4 desks in use
+      DES  ~  DES
+      ~    ~  ~
+      DES  .  ___
+
+      TUESDAY: nobody is in
+
+      WEDNESDAY: nobody is in
+
+      THURSDAY: nobody is in
+
+      FRIDAY: nobody is in
+
+      WHO SITS WHERE
+      Name  Team    Mon  Tue  Wed  Thu  Fri  Needs
+      Ann   Design  A1   -    -    -    -    lamp
+      Bo    Design  A2   -    -    -    -    arm
+      Cy    Design  B1   -    -    -    -    phone
+
+      """
+    expect run_command(arguments) == CommandResult { stdout }
   })
 }
 

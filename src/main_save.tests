@@ -57,9 +57,10 @@ test "a crash leaves the old saved plan or the new one" with scenarios {
 
 test "--save doesn't overwrite one of the three files" with scenarios {
   file = each("teams.csv", "roster.csv", "floor.txt")
+  path = each(file, "./{file}")
   with_files("A,1,,", "a,A,", "x1", () => {
     before = read_file(file)
-    expect run_command("{arguments} --save ./{file}") == refusal(2, "--save would overwrite {file}")
+    expect run_command("{arguments} --save {path}") == refusal(2, "--save would overwrite {file}")
     expect read_file(file) == before
   })
 }

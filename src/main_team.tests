@@ -72,6 +72,26 @@ test "a short report owns up to its team's missed overlaps and splits, and no ot
   })
 }
 
+test "a comment beside a row of aisles splits a team, and its short report says so" with scenarios {
+  roster = "Ann,Design,lamp\nBo,Design,arm\nCy,Legal,lamp"
+  map = "A1 A2\n~ ~\n# stairs\nB1 B2\nlamp: A1\narm: B1\n"
+  with_files("Design,1,Mon,Legal\nLegal,1,Tue,", roster, map, () => {
+    stdout = """
+      TEAM Design: Mon
+      Ann: Mon A1
+      Bo: Mon B1
+
+      MISSED OVERLAPS: 1 of 1
+      Design and Legal: the days that they asked for have none in common
+
+      SPLIT TEAMS: 1
+      Monday: Design sits in 2 patches: A1 | B1
+
+      """
+    expect run_command("{arguments} --team Design") == CommandResult { stdout }
+  })
+}
+
 test "a short report's changes are for those who are in the team now, and its leavers"
     with scenarios {
   (team, stdout) = each(
