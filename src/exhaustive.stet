@@ -8,7 +8,7 @@ import ./proofs/problem {
 }
 import ./proofs/sums
 
-part proofs/room, proofs/twins
+part proofs/spare_desks, proofs/twins
 
 // If `is_complete`, nothing is better than `best`, and if that's none, no week fits.
 pub data Outcome { best: Draft?, is_complete: Bool }
@@ -66,7 +66,7 @@ fn Search.explore(edit self, depth: Size, twins: [Twins]) -> Bool {
   }
 
   if not @could_improve() { return true }
-  if not @has_room(depth) {
+  if not @has_spare_desks(depth) {
     proof bound_can_drop(problem, choices, none, @best?.missed)
     return true
   }
@@ -113,17 +113,17 @@ fn Search.could_improve(self) -> Bool {
   if @best is some(best) { @draft.missed < best.missed } else { true }
 }
 
-fn Search.has_room(self, depth: Size) -> Bool {
+fn Search.has_spare_desks(self, depth: Size) -> Bool {
   claim if result { @draft.excess <= 0 }
   claim if @is_at(depth) and not result { @draft.problem().none_beats(@draft.choices, none) } by {
-    no_room_means_no_week(self, depth)
+    too_few_desks_means_no_week(self, depth)
   }
 
   if @draft.excess > 0 { return false }
   for index, limit in @draft.limits {
     outlook = @outlooks[index][depth]
-    room = @draft.loads[index].sum(load => outlook.usable[limit.desk_count - load])
-    if room < outlook.weekly_demand { return false }
+    spare = @draft.loads[index].sum(load => outlook.usable[limit.desk_count - load])
+    if spare < outlook.weekly_demand { return false }
   }
 
   true

@@ -3,12 +3,12 @@
 import random { Rng }
 import ./distances { Distances }
 import ./growing
-import ./keeping
+import ./week_keeping
 import ./office { Office, Weekday }
 import ./plan { Plan, has_no_plan, no_plan_misses_fewer }
-import ./regrouping { Seating }
-import ./rescheduling
-import ./reseating
+import ./desk_annealing { Seating }
+import ./week_search
+import ./desk_keeping
 import ./routine { Routine }
 import ./schedule
 import ./shortage { Shortage }
@@ -34,8 +34,8 @@ pub fn make(office: Office, seed: Int, routine: Routine = Routine {}) -> Outcome
   })
 
   first = Plan.of(office, chosen.week, seating) else panic("the searches keep the rules")
-  improved = rescheduling.improve(first, distances, edit rng)
-  plan = rescheduling.search_in_full(improved, distances, Routine {}, edit rng)
+  improved = week_search.improve(first, distances, edit rng)
+  plan = week_search.search_in_full(improved, distances, Routine {}, edit rng)
   Outcome { plan, has_most_overlaps: chosen.is_best }
 }
 
@@ -43,18 +43,26 @@ fn keep(office: Office, routine: Routine, edit rng: Rng) -> Plan {
   claim if fails Shortage(_) { has_no_plan(office) }
   claim if succeeds { result.office == office }
 
-  week = keeping.choose(office, routine, edit rng)
+  week = week_keeping.choose(office, routine, edit rng)
   distances = Distances(office.floor)
   seating = Weekday.all.map(day => {
     (saved, teams) = (routine.days[Int(day)], schedule.teams_in(week, day))
-    effort = reseating.full_effort
-    reseating.seat(office, distances, saved, teams, hoped_splits: 0, effort, edit rng).seating.seats
+    effort = desk_keeping.full_effort
+    desk_keeping.seat(
+      office,
+      distances,
+      saved,
+      teams,
+      hoped_splits: 0,
+      effort,
+      edit rng,
+    ).seating.seats
   })
 
   // The week and its seats have taken longer than usual, which leaves less time for other weeks.
   first = Plan.of(office, week, seating) else panic("the searches keep the rules")
-  improved = rescheduling.improve(first, distances, edit rng, rescheduling.full_effort / 3, routine)
-  rescheduling.search_in_full(improved, distances, routine, edit rng)
+  improved = week_search.improve(first, distances, edit rng, week_search.full_effort / 3, routine)
+  week_search.search_in_full(improved, distances, routine, edit rng)
 }
 
 const max_attempts = 12
@@ -64,7 +72,9 @@ fn seat_day(office: Office, distances: Distances, teams: [Size], edit rng: Rng) 
   var attempts = List<Seating>()
   while attempts.size < max_attempts and attempts.all(seating => seating.scatter.splits > 0) {
     grown = growing.seat(office, distances, teams, edit rng)
-    attempts.push(regrouping.improve(office, distances, grown, regrouping.full_effort, edit rng))
+    attempts.push(
+      desk_annealing.improve(office, distances, grown, desk_annealing.full_effort, edit rng)
+    )
   }
 
   attempts.min_by(seating => seating.scatter) else panic("there's always a first attempt")

@@ -8,11 +8,11 @@ import ./growing
 import ./office { Office }
 import ./patches
 import ./plan { Seat }
-import ./regrouping { Seating }
-import ./reseating { Outcome }
+import ./desk_annealing { Seating }
+import ./desk_keeping { Outcome }
 import ./routine { SavedDay }
 
-// These are in the units of `regrouping.improve`. Every team gets a room, whatever that takes.
+// These are in the units of `desk_annealing.improve`. Every team gets a room, whatever that takes.
 const max_effort = 100_000_000
 const effort_per_room = 10_000_000
 const effort_of_a_step = 1_000
@@ -40,7 +40,7 @@ pub fn improve(
   best = own_rooms(office, rooms, teams) else return Outcome { seating: known, effort: 0 }
   headcounts = List.filled_by(office.teams.size, team => office.headcount(team))
   var search = Search { office, rooms, headcounts, best, rng: copy rng }
-  found = regrouping.assess(office, distances, search.run(), saved)
+  found = desk_annealing.assess(office, distances, search.run(), saved)
   is_better = (found.scatter.splits, found.scatter.moves) < score
   Outcome { seating: if is_better { found } else { known }, effort: search.effort }
 }
@@ -90,7 +90,7 @@ fn Room.seat(self, office: Office, teams: [Size], edit effort: Int, edit rng: Rn
   if teams.is_empty() { return Fit { seats: [], moves: 0 } }
   inside = Office { ..office, floor: office.floor.only(@desks) }
   distances = Distances(inside.floor)
-  outcome = reseating.seat_anew(inside, distances, @saved, teams, 0, effort_per_room, edit rng)
+  outcome = desk_keeping.seat_anew(inside, distances, @saved, teams, 0, effort_per_room, edit rng)
   effort += outcome.effort
 
   var seats = outcome.seating.seats
@@ -102,7 +102,8 @@ fn Room.seat(self, office: Office, teams: [Size], edit effort: Int, edit rng: Rn
       else panic("a split team has patches")
     kept = seats.filter(seat => largest.has(seat.desk))
     grown = growing.seat(inside, distances, teams, edit rng, kept)
-    seats = regrouping.improve(inside, distances, grown, effort_per_room, edit rng, @saved).seats
+    seats =
+      desk_annealing.improve(inside, distances, grown, effort_per_room, edit rng, @saved).seats
     effort += effort_per_room
   }
 

@@ -19,7 +19,7 @@ fn monday_score(office: Office, rows: [(Int, Int, Int)], seed: Int) -> (Int, Int
   distances = Distances(office.floor)
   var rng = random.new(seed)
   grown = growing.seat(office, distances, teams, edit rng, monday.seats_for(office, teams))
-  known = regrouping.assess(office, distances, grown, monday)
+  known = desk_annealing.assess(office, distances, grown, monday)
   seats = improve(office, distances, monday, teams, known, rng).seating.seats
   seating_score(office, saved, :monday, seats)
 }

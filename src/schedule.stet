@@ -8,7 +8,7 @@ import ./plan { Plan, has_no_plan, missed_count, no_plan_misses_fewer }
 import ./proofs/problem {
   Problem, Week, bound_applies, choices_of, days_of, is_at_most, load_of, missed_of,
 }
-import ./reshuffling
+import ./week_annealing
 import ./shortage { Shortage }
 
 part proofs/schedule
@@ -20,7 +20,7 @@ pub data Schedule { week: List<List<Weekday>>, is_best: Bool }
 pub data GaveUp {}
 
 // How many steps each of the two searches may take.
-pub data Effort { reshuffles_per_team: Int = 100_000, exhaustive_steps: Int = 4_000_000 }
+pub data Effort { annealing_steps_per_team: Int = 100_000, exhaustive_steps: Int = 4_000_000 }
 
 // Every day of the result can be seated. Fails with a Shortage only if no such week exists.
 pub fn choose(office: Office, edit rng: Rng, effort: Effort = Effort {}) -> Schedule {
@@ -60,8 +60,8 @@ fn best_within(office: Office, limits: [Limit], effort: Effort, edit rng: Rng) -
   claim if succeeds and result.is_best { no_plan_misses_fewer(office, result.week) }
 
   blank = Draft(office, limits, hopeful_overlaps(office, limits))
-  reshuffles = effort.reshuffles_per_team * office.teams.size
-  known = reshuffling.improve(blank, reshuffles, edit rng)
+  steps = effort.annealing_steps_per_team * office.teams.size
+  known = week_annealing.improve(blank, steps, edit rng)
   outcome = exhaustive.search(blank, known, effort.exhaustive_steps)
   prove every plan: Plan {
     if outcome.is_complete and plan.office == office {
@@ -72,12 +72,12 @@ fn best_within(office: Office, limits: [Limit], effort: Effort, edit rng: Rng) -
   }
 
   if outcome.is_complete and outcome.best is none { fail Shortage.no_week_fits }
-  var best = outcome.best else any_week_that_fits(office, blank, reshuffles, edit rng)
+  var best = outcome.best else any_week_that_fits(office, blank, steps, edit rng)
 
   // A week that was found another way may be lopsided, or miss overlaps for no reason.
   if known?.missed != best.missed {
     best =
-      reshuffling.improve(best, reshuffles, edit rng) else panic("it starts from a week that fits")
+      week_annealing.improve(best, steps, edit rng) else panic("it starts from a week that fits")
   }
 
   week = best.week()
@@ -89,7 +89,7 @@ fn best_within(office: Office, limits: [Limit], effort: Effort, edit rng: Rng) -
 // are only hoped for, so this looks without them. Then there's nothing for a high penalty to
 // outweigh, and it would just keep the search from leaving a week that nearly fits.
 fn any_week_that_fits(office: Office, blank: Draft, steps: Int, edit rng: Rng) -> Draft {
-  found = reshuffling.improve(Draft(office, blank.limits, []), steps, edit rng, max_penalty: 1.0)
+  found = week_annealing.improve(Draft(office, blank.limits, []), steps, edit rng, max_penalty: 1.0)
     else fail GaveUp {}
   var week = copy blank
   for team, choice in found.choices { week.place(team, choice) }

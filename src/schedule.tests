@@ -34,8 +34,8 @@ test "it refuses only when no week fits, and misses as few overlaps as any week 
   office = small_office(seed)
   var rng = random.new(seed)
 
-  // With no reshuffling, the exhaustive search has to find the week by itself.
-  effort = Effort { reshuffles_per_team: each(0, 200) }
+  // With no annealing, the exhaustive search has to find the week by itself.
+  effort = Effort { annealing_steps_per_team: each(0, 200) }
   fewest = fewest_missed(office, []) else {
     expect choose(office, edit rng, effort) fails Shortage(_)
     return
@@ -53,7 +53,7 @@ test "wherever the search is cut short, it promises only what's true" (seed: u32
   for exhaustive_steps in 0..30 {
     var rng = random.new(seed)
     Schedule { week, is_best } = choose(office, edit rng, Effort {
-      reshuffles_per_team: 0,
+      annealing_steps_per_team: 0,
       exhaustive_steps,
     }) catch e {
       if e is Shortage(_) { expect fewest is none }
@@ -69,7 +69,7 @@ test "a week isn't called the best until the search has tried the others" {
   // Only two teams fit on a day, so the three can't all meet. It takes a search to see that.
   office = office_of("A,1,,B;C\nB,1,,C\nC,1,,", "a,A,\nb,B,\nc,C,", "x1 y1")
   var rng = random.new(1)
-  effort = Effort { reshuffles_per_team: 200 }
+  effort = Effort { annealing_steps_per_team: 200 }
   cut_short = choose(office, edit rng, Effort { ..effort, exhaustive_steps: each(0, 1, 2) })
   expect missed_in(office, cut_short.week) == 2 and not cut_short.is_best
 
@@ -83,8 +83,8 @@ test "a large office that has a plan is never told that it has none" (seed: u32)
   office = planted.office
   var rng = random.new(seed)
 
-  // Without reshuffling, a week that the exhaustive search wrongly skips isn't found another way.
-  effort = Effort { reshuffles_per_team: 0, exhaustive_steps: 2_000 }
+  // Without annealing, a week that the exhaustive search wrongly skips isn't found another way.
+  effort = Effort { annealing_steps_per_team: 0, exhaustive_steps: 2_000 }
   Schedule { week, is_best } = choose(office, edit rng, effort) catch e {
     expect e is GaveUp(_)
     return
@@ -108,7 +108,8 @@ test "a week is found however many overlaps are hoped for" {
     }
   }
 
-  week = choose(office, edit rng, Effort { reshuffles_per_team: 3_000, exhaustive_steps: 0 }).week
+  week =
+    choose(office, edit rng, Effort { annealing_steps_per_team: 3_000, exhaustive_steps: 0 }).week
   expect Weekday.all.all(day => capacity.broken_limit(office, teams_in(week, day)) is none)
 }
 

@@ -10,7 +10,7 @@ import ./routine { SavedDay }
 pub const max_desks = 12
 
 // The teams have to be ones that can all be seated. It adds its work to `effort`, in the units of
-// `regrouping.improve`.
+// `desk_annealing.improve`.
 pub fn seat(office: Office, saved: SavedDay, teams: [Size], edit effort: Int) -> List<Seat> {
   require office.floor.desks.size <= max_desks
 

@@ -5,8 +5,8 @@ import ./distances { Distances }
 import ./growing
 import ./office { Office, Weekday }
 import ./plan { Plan, Seat }
-import ./regrouping { Seating }
-import ./reseating
+import ./desk_annealing { Seating }
+import ./desk_keeping
 import ./routine { Routine, SavedDay }
 import ./schedule
 import ./small_floor
@@ -98,7 +98,8 @@ fn Trials.run(edit self, crowd: Crowd, edit rng: Rng) -> Seating? {
   (hoped, _) = try @hoped_for(crowd)
   if @is_exact or not @routine.is_blank() {
     saved = if crowd.day is some(day) { @routine.days[Int(day)] } else { SavedDay {} }
-    outcome = reseating.seat(@office, @distances, saved, teams, hoped, reseating_effort, edit rng)
+    outcome =
+      desk_keeping.seat(@office, @distances, saved, teams, hoped, reseating_effort, edit rng)
     @effort += outcome.effort
     return outcome.seating
   }
@@ -107,7 +108,7 @@ fn Trials.run(edit self, crowd: Crowd, edit rng: Rng) -> Seating? {
   while attempts.size < max_attempts and attempts.all(seating => seating.scatter.splits > hoped) {
     @effort += matching_effort + effort_per_attempt
     grown = growing.seat(@office, @distances, teams, edit rng)
-    attempts.push(regrouping.improve(@office, @distances, grown, effort_per_attempt, edit rng))
+    attempts.push(desk_annealing.improve(@office, @distances, grown, effort_per_attempt, edit rng))
   }
 
   attempts.min_by(seating => seating.scatter) else panic("there's always a first attempt")

@@ -7,7 +7,7 @@ import ./distances { Distances }
 import ./draft { Days, Draft }
 import ./office { Weekday }
 import ./plan { Plan, Seat, missed_count }
-import ./regrouping
+import ./desk_annealing
 import ./rooming
 import ./routine { Routine }
 import ./schedule
@@ -54,7 +54,7 @@ spec fn is_no_worse(plan: Plan, earlier: Plan, routine: Routine) -> Bool {
   identical(plan.office, earlier.office) and faults_of(plan, routine) <= faults_of(earlier, routine)
 }
 
-// This is in the units of `regrouping.improve`, and comes to about five seconds.
+// This is in the units of `desk_annealing.improve`, and comes to about five seconds.
 pub const full_effort = 3_000_000_000
 
 // Returns the best plan that it finds.
@@ -143,7 +143,7 @@ type Round { draft: Draft, turns: List<Turn>, steps_left: Int }
 type Turn { team: Size, options: List<Days> }
 
 // One team, often a split one, goes first and takes any days. The rest try the days that they have
-// before any others, so they move to make room for it, or to keep an overlap with it.
+// before any others, so they move to make way for it, or to keep an overlap with it.
 fn draw_turns(plan: Plan, blank: Draft, edit rng: Rng) -> List<Turn> {
   var turns = List<Turn>()
   for team, current in plan.week {
@@ -258,7 +258,8 @@ fn Search.round_off_patches(edit self, distances: Distances, edit rng: Rng) {
     (seats, saved) = (@best.seating[Int(day)], @routine.days[Int(day)])
     teams = schedule.teams_in(@best.week, day)
     if saved.is_repeated_by(office, teams) { return seats }
-    rounded = regrouping.improve(office, distances, seats, regrouping.full_effort, edit rng, saved)
+    rounded =
+      desk_annealing.improve(office, distances, seats, desk_annealing.full_effort, edit rng, saved)
     rooming.improve(office, distances, saved, teams, rounded, rng).seating.seats
   })
 

@@ -47,28 +47,30 @@ pub fn improve(
   saved: SavedDay = SavedDay {},
   prices: Prices = Prices {},
 ) -> Seating {
-  var room = Room(office, distances, seats, saved)
-  var best = Seating { seats: copy seats, scatter: room.total }
+  var current = Arrangement(office, distances, seats, saved)
+  var best = Seating { seats: copy seats, scatter: current.total }
   if seats.is_empty() { return best }
 
   // Even a tiny floor needs many steps, since its way out of a split may be to split more teams.
   enough_steps = 20_000 + 20 * seats.size * office.floor.desks.size
-  steps = min(effort / room.effort_of_a_step(), enough_steps)
+  steps = min(effort / current.effort_of_a_step(), enough_steps)
   cooling = (coldest / hottest).pow(1.0 / F64(max(steps, 1)))
   var temperature = hottest
   for _ in 0..steps {
     temperature *= cooling
-    seat = room.draw_seat(edit rng)
-    desk = room.propose(seat, edit rng) else continue
-    room.try_move(seat, desk, prices, tolerance: -temperature * (1.0 - rng.float()).ln())
-    if room.total < best.scatter { best = Seating { seats: room.seats, scatter: room.total } }
+    seat = current.draw_seat(edit rng)
+    desk = current.propose(seat, edit rng) else continue
+    current.try_move(seat, desk, prices, tolerance: -temperature * (1.0 - rng.float()).ln())
+    if current.total < best.scatter {
+      best = Seating { seats: current.seats, scatter: current.total }
+    }
   }
 
   best
 }
 
 pub fn assess(office: Office, distances: Distances, seats: [Seat], saved: SavedDay) -> Seating {
-  Seating { seats: copy seats, scatter: Room(office, distances, seats, saved).total }
+  Seating { seats: copy seats, scatter: Arrangement(office, distances, seats, saved).total }
 }
 
 fn Scatter.cost(self, prices: Prices) -> F64 {
@@ -89,8 +91,9 @@ fn Scatter.plus(self, other: Scatter, times: Int = 1) -> Scatter {
   }
 }
 
-// Here a person is known by the position of their seat in `seats`.
-type Room {
+// The whole floor as it is seated at each step. Here a person is known by the position of their
+// seat in `seats`.
+type Arrangement {
   office: read Office,
   distances: read Distances,
   seats: List<Seat>,
@@ -104,10 +107,15 @@ type Room {
   unjoined: List<(Size, Int)> = [],  // `measure` keeps its list here, to avoid allocating.
 }
 
-fn Room.new(office: Office, distances: Distances, seats: [Seat], saved: SavedDay) -> Room {
+fn Arrangement.new(
+  office: Office,
+  distances: Distances,
+  seats: [Seat],
+  saved: SavedDay,
+) -> Arrangement {
   desks = office.floor.desks
   all_desks = List.filled_by(desks.size, desk => Size(desk))
-  var room = Room {
+  var current = Arrangement {
     office,
     distances,
     seats: copy seats,
@@ -123,32 +131,32 @@ fn Room.new(office: Office, distances: Distances, seats: [Seat], saved: SavedDay
   }
 
   for index, seat in seats {
-    room.occupants[seat.desk] = index
-    room.members[office.people[seat.person].team].push(index)
+    current.occupants[seat.desk] = index
+    current.members[office.people[seat.person].team].push(index)
   }
 
   for team in 0..office.teams.size {
-    scatter = room.measure(team)
-    room.scatters.push(scatter)
-    room.total = room.total.plus(scatter)
+    scatter = current.measure(team)
+    current.scatters.push(scatter)
+    current.total = current.total.plus(scatter)
   }
 
-  room
+  current
 }
 
-fn Room.effort_of_a_step(self) -> Int {
+fn Arrangement.effort_of_a_step(self) -> Int {
   drawing = if @has_saved_desks { 120 } else { 0 }
   50 + drawing + @members.sum(members => members.size.pow(3)) / @seats.size
 }
 
-fn Room.team_of(self, seat: Size) -> Size { @office.people[@seats[seat].person].team }
+fn Arrangement.team_of(self, seat: Size) -> Size { @office.people[@seats[seat].person].team }
 
-fn Room.suits(self, seat: Size, desk: Size) -> Bool {
+fn Arrangement.suits(self, seat: Size, desk: Size) -> Bool {
   @office.people[@seats[seat].person].is_suited_by(@office.floor.desks[desk])
 }
 
 // Where most people are at their saved desks, it's the few others who have somewhere to go.
-fn Room.draw_seat(self, edit rng: Rng) -> Size {
+fn Arrangement.draw_seat(self, edit rng: Rng) -> Size {
   var seat = rng.below(@seats.size)
   if not @has_saved_desks { return seat }
   for _ in 0..30 {
@@ -161,7 +169,7 @@ fn Room.draw_seat(self, edit rng: Rng) -> Size {
 
 // Usually a desk beside a teammate. Otherwise any that suits, which is how someone gets from one
 // piece of equipment to another. Someone who has moved often tries to go back.
-fn Room.propose(self, seat: Size, edit rng: Rng) -> Size? {
+fn Arrangement.propose(self, seat: Size, edit rng: Rng) -> Size? {
   if @has_saved_desks
       and @saved_desks[seat] is some(desk)
       and desk != @seats[seat].desk
@@ -178,7 +186,7 @@ fn Room.propose(self, seat: Size, edit rng: Rng) -> Size? {
 
 // Moves someone to `desk`, and its occupant to theirs, unless that would cost either of them their
 // equipment, or raise the cost by more than `tolerance`.
-fn Room.try_move(edit self, seat: Size, desk: Size, prices: Prices, tolerance: F64) {
+fn Arrangement.try_move(edit self, seat: Size, desk: Size, prices: Prices, tolerance: F64) {
   origin = @seats[seat].desk
   occupant = @occupants[desk]
   if not @suits(seat, desk) or (occupant is some(other) and not @suits(other, origin)) { return }
@@ -213,12 +221,12 @@ fn Room.try_move(edit self, seat: Size, desk: Size, prices: Prices, tolerance: F
   if other_team is some(other) { @scatters[other] = theirs }
 }
 
-fn Room.added_moves(self, seat: Size, from: Size, to: Size) -> Int {
+fn Arrangement.added_moves(self, seat: Size, from: Size, to: Size) -> Int {
   desk = @saved_desks[seat] else return 0
   Int(desk == from) - Int(desk == to)
 }
 
-fn Room.swap_desks(edit self, a: Size, b: Size) {
+fn Arrangement.swap_desks(edit self, a: Size, b: Size) {
   @occupants.swap(a, b)
   if @occupants[a] is some(seat) { @seats[seat].desk = a }
   if @occupants[b] is some(seat) { @seats[seat].desk = b }
@@ -226,7 +234,7 @@ fn Room.swap_desks(edit self, a: Size, b: Size) {
 
 // Joins a team's desks by the shortest links (Prim's algorithm). Each link that's longer than one
 // step leads to another patch.
-fn Room.measure(edit self, team: Size) -> Scatter {
+fn Arrangement.measure(edit self, team: Size) -> Scatter {
   @unjoined.clear()
   for seat in @members[team] { @unjoined.push((@seats[seat].desk, Int.max_value())) }
   (first, _) = @unjoined.pop() else return Scatter {}

@@ -5,12 +5,12 @@ import ./growing
 import ./office { Office }
 import ./patches
 import ./plan { Seat }
-import ./regrouping { Prices, Seating }
+import ./desk_annealing { Prices, Seating }
 import ./rooming
 import ./routine { SavedDay }
 import ./small_floor
 
-// `effort` is the work that it took, in the units of `regrouping.improve`.
+// `effort` is the work that it took, in the units of `desk_annealing.improve`.
 pub data Outcome { seating: Seating, effort: Int }
 
 pub const full_effort = 300_000_000
@@ -33,7 +33,7 @@ pub fn seat(
 ) -> Outcome {
   if saved.is_repeated_by(office, teams) {
     seats = saved.seats_for(office, teams)
-    return Outcome { seating: regrouping.assess(office, distances, seats, saved), effort: 0 }
+    return Outcome { seating: desk_annealing.assess(office, distances, seats, saved), effort: 0 }
   }
 
   first = seat_anew(office, distances, saved, teams, hoped_splits, max_effort, edit rng)
@@ -58,7 +58,7 @@ pub fn seat_anew(
 
   var effort = 0
   seats = small_floor.seat(office, saved, teams, edit effort)
-  Outcome { seating: regrouping.assess(office, distances, seats, saved), effort }
+  Outcome { seating: desk_annealing.assess(office, distances, seats, saved), effort }
 }
 
 // Each attempt lets some teams leave their saved desks, joins up the teams that are split, and then
@@ -77,12 +77,12 @@ fn search(
   split_teams = teams.filter(team => is_split(office, first, team))
   growing_effort = 50 * first.size * office.floor.desks.size
   ideal = (hoped_splits, saved.forced_moves(teams))
-  var best = regrouping.assess(office, distances, first, saved)
+  var best = desk_annealing.assess(office, distances, first, saved)
   var spent = growing_effort, effort = least_effort
   while (best.scatter.splits, best.scatter.moves) > ideal and spent < max_effort {
     prices = joining(edit rng)
     joined = if rng.chance(0.25) {
-      regrouping.improve(office, distances, best.seats, effort, edit rng, saved, prices)
+      desk_annealing.improve(office, distances, best.seats, effort, edit rng, saved, prices)
     } else {
       // Only a split is worth uprooting more people than the best seating moves.
       most = if best.scatter.splits > hoped_splits { first.size } else { best.scatter.moves }
@@ -90,13 +90,13 @@ fn search(
       staying = kept.filter(seat => not uprooted.has(office.people[seat.person].team))
       grown = growing.seat(office, distances, teams, edit rng, staying)
       pull = SavedDay { desks: Map.of(staying, seat => (seat.person, some(seat.desk))) }
-      regrouping.improve(office, distances, grown, effort, edit rng, pull, prices)
+      desk_annealing.improve(office, distances, grown, effort, edit rng, pull, prices)
     }
 
     spent += growing_effort + effort
     if joined.scatter.splits <= best.scatter.splits {
       found =
-        regrouping.improve(office, distances, joined.seats, effort, edit rng, saved, returning)
+        desk_annealing.improve(office, distances, joined.seats, effort, edit rng, saved, returning)
       if found.scatter < best.scatter { best = found }
       spent += effort
     }
@@ -120,11 +120,11 @@ fn draw_teams(
   headcount: Int,
   edit rng: Rng,
 ) -> List<Size> {
-  var order = rng.sample(teams, teams.size), drawn = List<Size>(), room = headcount
+  var order = rng.sample(teams, teams.size), drawn = List<Size>(), people_left = headcount
   if rng.chance(0.7) { order.sort_by(team => not likely.has(team)) }
   for team in order {
-    if office.headcount(team) > room { continue }
-    room -= office.headcount(team)
+    if office.headcount(team) > people_left { continue }
+    people_left -= office.headcount(team)
     drawn.push(team)
   }
 

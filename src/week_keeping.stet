@@ -5,7 +5,7 @@ import ./capacity { Limit }
 import ./draft { Draft }
 import ./office { Office, Overlap, Weekday }
 import ./plan { has_no_plan }
-import ./reshuffling { Pull }
+import ./week_annealing { Pull }
 import ./routine { Routine }
 import ./schedule
 import ./shortage { Shortage }
@@ -80,7 +80,7 @@ fn Search.walk_for_days(edit self, start: List<List<Weekday>>, steps: Int) -> Bo
   // One day of an average team's costs as much as two missed overlaps usually do.
   price = 2.0 * F64(@office.teams.size) / F64(@office.people.size)
   pull = Pull { routine: @routine, allowance: fewest, price }
-  found = reshuffling.improve(from, steps, edit @rng, pull: pull) else return true
+  found = week_annealing.improve(from, steps, edit @rng, pull: pull) else return true
   if @best is not none and @routine.lost_in(found) >= lost { return true }
   @adopt(found.week())
 }
@@ -89,7 +89,7 @@ fn Search.walk_for_days(edit self, start: List<List<Weekday>>, steps: Int) -> Bo
 fn Search.walk_for_overlaps(edit self, steps: Int) -> Bool {
   from = @draft_of(@best else return true, @office.overlaps)
   pull = Pull { routine: @routine, allowance: @routine.lost_in(from), price: 10.0 }
-  found = reshuffling.improve(from, steps, edit @rng, pull: pull)
+  found = week_annealing.improve(from, steps, edit @rng, pull: pull)
     else panic("it starts from a week that fits")
   @adopt(found.week())
 }

@@ -1,4 +1,4 @@
-// Why `has_room` never turns away a draft that could have been completed.
+// Why `has_spare_desks` never turns away a draft that could have been completed.
 part of exhaustive
 
 // The outlook is right for the teams from `depth` on.
@@ -101,30 +101,30 @@ proof fn load_is_added(
   }
 }
 
-proof fn no_room_means_no_week(search: Search, depth: Size) {
+proof fn too_few_desks_means_no_week(search: Search, depth: Size) {
   spec current = search.draft
 
   require search.is_at(depth)
   require current.excess > 0
-    or any index in 0..current.limits.size { not search.has_room_in(index, depth) }
+    or any index in 0..current.limits.size { not search.has_spare_desks_in(index, depth) }
 
   claim current.problem().none_beats(current.choices, none)
 
   prove every week: Week {
     not current.problem().is_solved_by(week.choices, current.choices)
   } by {
-    prove every index in 0..current.limits.size { search.has_room_in(index, depth) } by {
-      leaves_room(search, depth, index, week.choices)
+    prove every index in 0..current.limits.size { search.has_spare_desks_in(index, depth) } by {
+      leaves_spare_desks(search, depth, index, week.choices)
     }
 
     excess_means_overfull(current)
   }
 }
 
-proof fn leaves_room(search: Search, depth: Size, index: Int, week: [Days?]) {
+proof fn leaves_spare_desks(search: Search, depth: Size, index: Int, week: [Days?]) {
   require search.is_at(depth) and search.draft.problem().is_solved_by(week, search.draft.choices)
   require 0 <= index < search.draft.limits.size
-  claim search.has_room_in(index, depth)
+  claim search.has_spare_desks_in(index, depth)
 
   limit = search.draft.limits[index]
   loads_add_up(search.draft.problem(), limit, week, search.order, depth)
@@ -149,7 +149,7 @@ proof fn leaves_room(search: Search, depth: Size, index: Int, week: [Days?]) {
   }
 }
 
-spec fn Search.has_room_in(self, index: Int, depth: Int) -> Bool {
+spec fn Search.has_spare_desks_in(self, index: Int, depth: Int) -> Bool {
   (some(limit), some(loads), some(outlooks)) =
     (@draft.limits.get(index), @draft.loads.get(index), @outlooks.get(index)) else return false
   outlook = outlooks.get(depth) else return false

@@ -103,7 +103,7 @@ fn Walk.cool(edit self, steps: Int, edit rng: Rng) {
   }
 }
 
-// Gives one team other days, and sometimes has a second team make room by moving the opposite way.
+// Gives one team other days, and sometimes has a second team make way by moving the opposite way.
 fn Walk.step(edit self, tolerance: F64, edit rng: Rng) {
   claim @follows(old self)
 
@@ -115,7 +115,7 @@ fn Walk.step(edit self, tolerance: F64, edit rng: Rng) {
   if days == ours { return }
 
   @place(team, days)
-  if other != team and rng.chance(0.7) { @make_room(other, before: ours, after: days) }
+  if other != team and rng.chance(0.7) { @make_way(other, before: ours, after: days) }
   if @cost() - cost > tolerance {
     @place(other, theirs)
     @place(team, ours)
@@ -123,7 +123,7 @@ fn Walk.step(edit self, tolerance: F64, edit rng: Rng) {
 }
 
 // Moves `team` from a day that another team has just joined to one that it has just left.
-fn Walk.make_room(edit self, team: Size, before: Days, after: Days) {
+fn Walk.make_way(edit self, team: Size, before: Days, after: Days) {
   claim @follows(old self)
 
   days = @days_of(team)
