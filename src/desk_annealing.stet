@@ -2,6 +2,7 @@
 // annealing. Growing alone often leaves the last teams with scraps, or a member beside some distant
 // equipment.
 import random { Rng }
+import ./charges
 import ./distances { Distances }
 import ./office { Office }
 import ./plan { Seat }
@@ -145,8 +146,9 @@ fn Arrangement.new(
 }
 
 fn Arrangement.effort_of_a_step(self) -> Int {
-  drawing = if @has_saved_desks { 120 } else { 0 }
-  50 + drawing + @members.sum(members => members.size.pow(3)) / @seats.size
+  // `measure` compares each pair in a team, and a team is drawn as often as it has members.
+  comparisons = @members.sum(members => members.size.pow(3)) / @seats.size
+  charges.proposing_a_swap(@has_saved_desks) + comparisons
 }
 
 fn Arrangement.team_of(self, seat: Size) -> Size { @office.people[@seats[seat].person].team }

@@ -1,5 +1,6 @@
 // Seats a day that has a saved plan: with the fewest splits, and then with the fewest moves.
 import random { Rng }
+import ./charges
 import ./distances { Distances }
 import ./growing
 import ./office { Office }
@@ -10,7 +11,7 @@ import ./rooming
 import ./routine { SavedDay }
 import ./small_floor
 
-// `effort` is the work that it took, in the units of `desk_annealing.improve`.
+// `effort` is the work that it took, in the units of charges.stet.
 pub data Outcome { seating: Seating, effort: Int }
 
 pub const full_effort = 300_000_000
@@ -75,10 +76,10 @@ fn search(
   kept = saved.seats_for(office, teams)
   first = growing.seat(office, distances, teams, edit rng, kept)
   split_teams = teams.filter(team => is_split(office, first, team))
-  growing_effort = 50 * first.size * office.floor.desks.size
+  matching_effort = charges.matching(first.size, office.floor.desks.size)
   ideal = (hoped_splits, saved.forced_moves(teams))
   var best = desk_annealing.assess(office, distances, first, saved)
-  var spent = growing_effort, effort = least_effort
+  var spent = matching_effort, effort = least_effort
   while (best.scatter.splits, best.scatter.moves) > ideal and spent < max_effort {
     prices = joining(edit rng)
     joined = if rng.chance(0.25) {
@@ -93,7 +94,7 @@ fn search(
       desk_annealing.improve(office, distances, grown, effort, edit rng, pull, prices)
     }
 
-    spent += growing_effort + effort
+    spent += matching_effort + effort
     if joined.scatter.splits <= best.scatter.splits {
       found =
         desk_annealing.improve(office, distances, joined.seats, effort, edit rng, saved, returning)

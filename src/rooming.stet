@@ -3,6 +3,7 @@
 // search that moves people one at a time seldom finds.
 import graph
 import random { Rng }
+import ./charges
 import ./distances { Distances }
 import ./growing
 import ./office { Office }
@@ -12,10 +13,9 @@ import ./desk_annealing { Seating }
 import ./desk_keeping { Outcome }
 import ./routine { SavedDay }
 
-// These are in the units of `desk_annealing.improve`. Every team gets a room, whatever that takes.
+// These are in the units of charges.stet. Every team gets a room, whatever that takes.
 const max_effort = 100_000_000
 const effort_per_room = 10_000_000
-const effort_of_a_step = 1_000
 
 const rooms_at_once = 8
 const rounds_per_room = 4
@@ -155,7 +155,7 @@ fn Search.draw_rooms(edit self, all_rooms: [Size]) -> List<Size> {
 
 // Adds `teams` to the tenancies in every way that might beat `fewest_moves`, and keeps the best.
 fn Search.deal(edit self, teams: [Size], edit tenancies: List<Tenancy>, edit fewest_moves: Int) {
-  @effort += effort_of_a_step
+  @effort += charges.dealing_a_team
   hoped = @hoped_for(tenancies, teams) else return
   if hoped >= fewest_moves or @effort >= max_effort { return }
   team = teams.first() else {

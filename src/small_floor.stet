@@ -1,5 +1,6 @@
 // Finds the very best seating of a day on a small floor: the fewest splits, and then the fewest
 // moves from the saved desks.
+import ./charges
 import ./floor { Floor }
 import ./office { Office }
 import ./patches
@@ -10,7 +11,7 @@ import ./routine { SavedDay }
 pub const max_desks = 12
 
 // The teams have to be ones that can all be seated. It adds its work to `effort`, in the units of
-// `desk_annealing.improve`.
+// charges.stet.
 pub fn seat(office: Office, saved: SavedDay, teams: [Size], edit effort: Int) -> List<Seat> {
   require office.floor.desks.size <= max_desks
 
@@ -25,7 +26,7 @@ pub fn seat(office: Office, saved: SavedDay, teams: [Size], edit effort: Int) ->
 
   var search = Search { floor: office.floor }
   search.explore(turns, Partial {}, Cost {})
-  effort += 1_000 * search.steps
+  effort += charges.seating_a_person * search.steps
   search.best?.seats else panic("there are suitable desks for the teams that are in")
 }
 

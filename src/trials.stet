@@ -1,6 +1,7 @@
 // Seats the days of the weeks that are being tried, and remembers how each set of teams fared.
 import random { Rng }
 import ./capacity
+import ./charges
 import ./distances { Distances }
 import ./growing
 import ./office { Office, Weekday }
@@ -91,7 +92,8 @@ pub fn Trials.seat(edit self, crowd: Crowd, edit rng: Rng) -> List<Seat>? {
 
 fn Trials.run(edit self, crowd: Crowd, edit rng: Rng) -> Seating? {
   teams = crowd.teams
-  matching_effort = 50 * teams.sum(team => @office.headcount(team)) * @office.floor.desks.size
+  matching_effort =
+    charges.matching(teams.sum(team => @office.headcount(team)), @office.floor.desks.size)
   @effort += matching_effort
   if capacity.broken_limit(@office, teams) is not none { return none }
 

@@ -13,6 +13,13 @@ import ./shortage { Shortage }
 const fewest_steps_per_team = 200
 const most_steps_per_team = 100_000
 
+// This search seats nobody, and counts its effort in units of its own, of which some 100 million
+// take a second. As in charges.stet, these are rough weights, and changing one changes some plans.
+const effort_per_step = 40    // A step of a walk draws two teams and their days.
+const effort_per_limit = 4    // Then it updates the loads of each limit,
+const effort_per_partner = 6  // and checks each of an average team's hoped-for overlaps.
+const effort_per_match = 20   // Checking a week weighs each person against each desk.
+
 // Every day of the result can be seated. The default `max_effort` comes to about two seconds.
 pub fn choose(
   office: Office,
@@ -57,7 +64,8 @@ fn Search.improve(edit self, start: List<List<Weekday>>, max_effort: Int) -> Lis
   var steps_per_team = fewest_steps_per_team
   loop {
     partners = 2 * @office.overlaps.size / @office.teams.size
-    effort_of_a_step = 40 + 4 * @limits.size + 6 * partners
+    effort_of_a_step =
+      effort_per_step + effort_per_limit * @limits.size + effort_per_partner * partners
     steps = min(steps_per_team * @office.teams.size, (max_effort - @effort) / effort_of_a_step)
     if steps <= 0 { return @best }
     @effort += steps * effort_of_a_step
@@ -97,7 +105,7 @@ fn Search.walk_for_overlaps(edit self, steps: Int) -> Bool {
 // Makes `week` the best. If some day can't be seated, it adds limits that say why, and returns
 // false.
 fn Search.adopt(edit self, week: List<List<Weekday>>) -> Bool {
-  @effort += 20 * @office.people.size * @office.floor.desks.size
+  @effort += effort_per_match * @office.people.size * @office.floor.desks.size
   broken =
     Weekday.all.filter_map(day => capacity.broken_limit(@office, schedule.teams_in(week, day)))
   for limit in broken { _ = @limits.push_unique(limit) }

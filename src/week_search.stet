@@ -3,6 +3,7 @@
 // the weeks that could beat it.
 import random { Rng }
 import ./capacity
+import ./charges
 import ./distances { Distances }
 import ./draft { Days, Draft }
 import ./office { Weekday }
@@ -54,7 +55,7 @@ spec fn is_no_worse(plan: Plan, earlier: Plan, routine: Routine) -> Bool {
   identical(plan.office, earlier.office) and faults_of(plan, routine) <= faults_of(earlier, routine)
 }
 
-// This is in the units of `desk_annealing.improve`, and comes to about five seconds.
+// This is in the units of charges.stet, and comes to about five seconds.
 pub const full_effort = 3_000_000_000
 
 // Returns the best plan that it finds.
@@ -175,7 +176,7 @@ fn Search.find_promising(edit self, edit round: Round, depth: Size, lost: Int) -
   for at in 0..round.turns[depth].options.size {
     if round.steps_left == 0 { break }
     round.steps_left -= 1
-    @effort += 20 * (round.draft.limits.size + round.draft.partners[team].size)
+    @effort += charges.placing_a_team(round.draft.limits.size, round.draft.partners[team].size)
     days = round.turns[depth].options[at]
     round.draft.place(team, days)
     more_lost = @routine.lost_by(team, days) - @fewest_lost[team]
@@ -222,7 +223,7 @@ fn Search.is_promising(edit self, draft: Draft, lost: Int) -> Bool {
 
   if hope >= @rank { return false }
 
-  @effort += 60 * draft.choices.size
+  @effort += charges.looking_up_a_week(draft.choices.size)
   week = draft.week()
   var splits = 0, moves = 0
   for day in Weekday.all {
