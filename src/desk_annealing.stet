@@ -6,21 +6,7 @@ import ./charges
 import ./distances { Distances }
 import ./office { Office }
 import ./plan { Seat }
-import ./routine { SavedDay }
-
-// How well teams sit together, and how many people have left their saved desks. Less is better, and
-// the earlier fields matter most.
-pub data Scatter {
-  splits: Int = 0,
-  moves: Int = 0,
-  extra_patches: Int = 0,
-  gaps: Int = 0,    // How many more desks it would take to join each team's patches.
-  spread: Int = 0,  // The distances between teammates, in tenths of a step for each person.
-}
-
-pub Scatter is Ordered
-
-pub data Seating { seats: List<Seat>, scatter: Scatter }
+import ./workday { Scatter, Seating, Workday }
 
 // What the search pays for each part of a Scatter. Unlike the order of Scatters, a price rewards
 // each step that brings two patches closer.
@@ -40,20 +26,18 @@ const coldest = 4.0
 // Returns the best seating that it comes across, which is never worse than `seats`. `effort` is
 // roughly how many pairs of desks it may compare.
 pub fn improve(
-  office: Office,
-  distances: Distances,
+  day: Workday,
   seats: [Seat],
   effort: Int,
   edit rng: Rng,
-  saved: SavedDay = SavedDay {},
   prices: Prices = Prices {},
 ) -> Seating {
-  var current = Arrangement(office, distances, seats, saved)
+  var current = Arrangement(day, seats)
   var best = Seating { seats: copy seats, scatter: current.total }
   if seats.is_empty() { return best }
 
   // Even a tiny floor needs many steps, since its way out of a split may be to split more teams.
-  enough_steps = 20_000 + 20 * seats.size * office.floor.desks.size
+  enough_steps = 20_000 + 20 * seats.size * day.office.floor.desks.size
   steps = min(effort / current.effort_of_a_step(), enough_steps)
   cooling = (coldest / hottest).pow(1.0 / F64(max(steps, 1)))
   var temperature = hottest
@@ -70,26 +54,16 @@ pub fn improve(
   best
 }
 
-pub fn assess(office: Office, distances: Distances, seats: [Seat], saved: SavedDay) -> Seating {
-  Seating { seats: copy seats, scatter: Arrangement(office, distances, seats, saved).total }
+pub fn assess(day: Workday, seats: [Seat]) -> Seating {
+  Seating { seats: copy seats, scatter: Arrangement(day, seats).total }
 }
 
-fn Scatter.cost(self, prices: Prices) -> F64 {
-  prices.split * F64(@splits)
-    + prices.move * F64(@moves)
-    + prices.extra_patch * F64(@extra_patches)
-    + prices.gap * F64(@gaps)
-    + prices.spread * F64(@spread)
-}
-
-fn Scatter.plus(self, other: Scatter, times: Int = 1) -> Scatter {
-  Scatter {
-    splits: @splits + times * other.splits,
-    moves: @moves + times * other.moves,
-    extra_patches: @extra_patches + times * other.extra_patches,
-    gaps: @gaps + times * other.gaps,
-    spread: @spread + times * other.spread,
-  }
+fn Prices.cost_of(self, scatter: Scatter) -> F64 {
+  @split * F64(scatter.splits)
+    + @move * F64(scatter.moves)
+    + @extra_patch * F64(scatter.extra_patches)
+    + @gap * F64(scatter.gaps)
+    + @spread * F64(scatter.spread)
 }
 
 // The whole floor as it is seated at each step. Here a person is known by the position of their
@@ -108,17 +82,13 @@ type Arrangement {
   unjoined: List<(Size, Int)> = [],  // `measure` keeps its list here, to avoid allocating.
 }
 
-fn Arrangement.new(
-  office: Office,
-  distances: Distances,
-  seats: [Seat],
-  saved: SavedDay,
-) -> Arrangement {
+fn Arrangement.new(day: Workday, seats: [Seat]) -> Arrangement {
+  (office, saved) = (day.office, day.saved)
   desks = office.floor.desks
   all_desks = List.filled_by(desks.size, desk => Size(desk))
   var current = Arrangement {
     office,
-    distances,
+    distances: day.distances,
     seats: copy seats,
     occupants: List.filled(desks.size, none),
     suitable: seats.map(seat => {
@@ -217,7 +187,7 @@ fn Arrangement.try_move(edit self, seat: Size, desk: Size, prices: Prices, toler
     change = change.plus(theirs).plus(@scatters[other], times: -1)
   }
 
-  if change.cost(prices) > tolerance { return @swap_desks(origin, desk) }
+  if prices.cost_of(change) > tolerance { return @swap_desks(origin, desk) }
   @total = @total.plus(change)
   @scatters[team] = ours
   if other_team is some(other) { @scatters[other] = theirs }

@@ -1,4 +1,5 @@
 import ./growing
+import ./routine { SavedDay }
 import ./samples { can_seat, fewest_splits, office_of, patch_counts, small_office }
 
 fn expect_fewest_splits(seed: u32) {
@@ -6,9 +7,10 @@ fn expect_fewest_splits(seed: u32) {
   teams: List<Size> = [0, 1]
   if not can_seat(office, teams) { return }
   distances = Distances(office.floor)
+  day = Workday { office, distances, teams, saved: SavedDay {} }
   var rng = random.new(seed)
-  grown = growing.seat(office, distances, teams, edit rng)
-  Seating { seats, scatter } = improve(office, distances, grown, 1_000_000, edit rng)
+  grown = growing.seat(day, edit rng)
+  Seating { seats, scatter } = improve(day, grown, 1_000_000, edit rng)
 
   counts = patch_counts(office, seats)
   expect scatter.splits == counts.count(count => count > 1)
@@ -30,6 +32,7 @@ test "a team stretches out to join two distant pieces of equipment" (seed: u8) {
   seats = [0, 4, 1, 5, 6, 2, 3, 7, 8, 9].map(desk => Size(desk))
   start = List.filled_by(10, person => Seat { person, desk: seats[person] })
   var rng = random.new(seed)
-  best = improve(office, Distances(office.floor), start, 1_000_000, edit rng)
+  day = Workday { office, distances: Distances(office.floor), teams: [0, 1], saved: SavedDay {} }
+  best = improve(day, start, 1_000_000, edit rng)
   expect best.seats[..5].map(seat => seat.desk).sorted() == [0, 1, 2, 3, 4]
 }

@@ -1,18 +1,15 @@
 // Seats a day that has a saved plan: with the fewest splits, and then with the fewest moves.
 import random { Rng }
 import ./charges
-import ./distances { Distances }
 import ./growing
 import ./office { Office }
 import ./patches
 import ./plan { Seat }
-import ./desk_annealing { Prices, Seating }
+import ./desk_annealing { Prices }
 import ./rooming
 import ./routine { SavedDay }
 import ./small_floor
-
-// `effort` is the work that it took, in the units of charges.stet.
-pub data Outcome { seating: Seating, effort: Int }
+import ./workday { Outcome, Workday }
 
 pub const full_effort = 300_000_000
 
@@ -21,83 +18,53 @@ const least_effort = 1_000_000
 // Once teams have been joined up, this brings back whoever needn't have moved for that.
 const returning = Prices { split: 1000.0, extra_patch: 0.0, gap: 0.0, spread: 0.05, move: 100.0 }
 
-// The teams have to be ones that can all be seated. It stops after about `max_effort`, or as soon
-// as it has no more than `hoped_splits`, and has moved only those who have to move.
-pub fn seat(
-  office: Office,
-  distances: Distances,
-  saved: SavedDay,
-  teams: [Size],
-  hoped_splits: Int,
-  max_effort: Int,
-  edit rng: Rng,
-) -> Outcome {
-  if saved.is_repeated_by(office, teams) {
-    seats = saved.seats_for(office, teams)
-    return Outcome { seating: desk_annealing.assess(office, distances, seats, saved), effort: 0 }
+// It stops after about `max_effort`, or as soon as it has no more than `hoped_splits`, and has
+// moved only those who have to move.
+pub fn seat(day: Workday, hoped_splits: Int, max_effort: Int, edit rng: Rng) -> Outcome {
+  if day.is_repeated() {
+    return Outcome { seating: desk_annealing.assess(day, day.saved_seats()), effort: 0 }
   }
 
-  first = seat_anew(office, distances, saved, teams, hoped_splits, max_effort, edit rng)
+  first = seat_anew(day, hoped_splits, max_effort, edit rng)
   if first.seating.scatter.splits == 0 { return first }
-  by_room = rooming.improve(office, distances, saved, teams, first.seating, rng)
+  by_room = rooming.improve(day, first.seating, rng)
   Outcome { seating: by_room.seating, effort: first.effort + by_room.effort }
 }
 
 // Like `seat`, but it takes no notice of rooms, or of a day that's just as it was saved.
-pub fn seat_anew(
-  office: Office,
-  distances: Distances,
-  saved: SavedDay,
-  teams: [Size],
-  hoped_splits: Int,
-  max_effort: Int,
-  edit rng: Rng,
-) -> Outcome {
-  if office.floor.desks.size > small_floor.max_desks {
-    return search(office, distances, saved, teams, hoped_splits, max_effort, edit rng)
-  }
-
-  var effort = 0
-  seats = small_floor.seat(office, saved, teams, edit effort)
-  Outcome { seating: desk_annealing.assess(office, distances, seats, saved), effort }
+pub fn seat_anew(day: Workday, hoped_splits: Int, max_effort: Int, edit rng: Rng) -> Outcome {
+  if small_floor.is_small(day.office.floor) { return small_floor.seat(day) }
+  search(day, hoped_splits, max_effort, edit rng)
 }
 
 // Each attempt lets some teams leave their saved desks, joins up the teams that are split, and then
 // brings people back. Many brief attempts suit a small change, so the long ones come later.
-fn search(
-  office: Office,
-  distances: Distances,
-  saved: SavedDay,
-  teams: [Size],
-  hoped_splits: Int,
-  max_effort: Int,
-  edit rng: Rng,
-) -> Outcome {
-  kept = saved.seats_for(office, teams)
-  first = growing.seat(office, distances, teams, edit rng, kept)
-  split_teams = teams.filter(team => is_split(office, first, team))
+fn search(day: Workday, hoped_splits: Int, max_effort: Int, edit rng: Rng) -> Outcome {
+  office = day.office
+  kept = day.saved_seats()
+  first = growing.seat(day, edit rng, kept)
+  split_teams = day.teams.filter(team => is_split(office, first, team))
   matching_effort = charges.matching(first.size, office.floor.desks.size)
-  ideal = (hoped_splits, saved.forced_moves(teams))
-  var best = desk_annealing.assess(office, distances, first, saved)
+  ideal = (hoped_splits, day.forced_moves())
+  var best = desk_annealing.assess(day, first)
   var spent = matching_effort, effort = least_effort
   while (best.scatter.splits, best.scatter.moves) > ideal and spent < max_effort {
     prices = joining(edit rng)
     joined = if rng.chance(0.25) {
-      desk_annealing.improve(office, distances, best.seats, effort, edit rng, saved, prices)
+      desk_annealing.improve(day, best.seats, effort, edit rng, prices)
     } else {
       // Only a split is worth uprooting more people than the best seating moves.
       most = if best.scatter.splits > hoped_splits { first.size } else { best.scatter.moves }
-      uprooted = draw_teams(office, teams, split_teams, rng.between(0, most), edit rng)
+      uprooted = draw_teams(day, split_teams, rng.between(0, most), edit rng)
       staying = kept.filter(seat => not uprooted.has(office.people[seat.person].team))
-      grown = growing.seat(office, distances, teams, edit rng, staying)
+      grown = growing.seat(day, edit rng, staying)
       pull = SavedDay { desks: Map.of(staying, seat => (seat.person, some(seat.desk))) }
-      desk_annealing.improve(office, distances, grown, effort, edit rng, pull, prices)
+      desk_annealing.improve(Workday { ..day, saved: pull }, grown, effort, edit rng, prices)
     }
 
     spent += matching_effort + effort
     if joined.scatter.splits <= best.scatter.splits {
-      found =
-        desk_annealing.improve(office, distances, joined.seats, effort, edit rng, saved, returning)
+      found = desk_annealing.improve(day, joined.seats, effort, edit rng, returning)
       if found.scatter < best.scatter { best = found }
       spent += effort
     }
@@ -114,18 +81,12 @@ fn is_split(office: Office, seats: [Seat], team: Size) -> Bool {
 }
 
 // Some of the teams, with no more than `headcount` people. The `likely` ones often come first.
-fn draw_teams(
-  office: Office,
-  teams: [Size],
-  likely: [Size],
-  headcount: Int,
-  edit rng: Rng,
-) -> List<Size> {
-  var order = rng.sample(teams, teams.size), drawn = List<Size>(), people_left = headcount
+fn draw_teams(day: Workday, likely: [Size], headcount: Int, edit rng: Rng) -> List<Size> {
+  var order = rng.sample(day.teams, day.teams.size), drawn = List<Size>(), people_left = headcount
   if rng.chance(0.7) { order.sort_by(team => not likely.has(team)) }
   for team in order {
-    if office.headcount(team) > people_left { continue }
-    people_left -= office.headcount(team)
+    if day.office.headcount(team) > people_left { continue }
+    people_left -= day.office.headcount(team)
     drawn.push(team)
   }
 

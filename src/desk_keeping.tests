@@ -1,18 +1,10 @@
 import ./floor
-import ./office { Weekday }
 import ./routine { Routine }
-import ./samples { office_of, plain_office, saved_of, seating_score, stale_plan }
+import ./samples { monday_score, office_of, plain_office, saved_of, stale_plan }
 
-// Returns the splits and moves of a Monday on which every team is in.
-fn monday_score(office: Office, rows: Str, seed: Int) -> (Int, Int) {
-  saved = saved_of(rows)
-  monday = Routine.of(office, saved).days[0]
-  teams = List.filled_by(office.teams.size, team => Size(team))
+fn score_keeping(office: Office, rows: Str, seed: Int) -> (Int, Int) {
   var rng = random.new(seed)
-  found = seat(office, Distances(office.floor), monday, teams, 0, 20_000_000, edit rng).seating
-  expect seating_score(office, saved, :monday, found.seats)
-    == (found.scatter.splits, found.scatter.moves)
-  (found.scatter.splits, found.scatter.moves)
+  monday_score(office, saved_of(rows), day => seat(day, 0, 20_000_000, edit rng).seating)
 }
 
 // The first `count` of a team's people, in a row from desk `from` on.
@@ -22,21 +14,21 @@ fn rows_for(team: Int, count: Size, from: Int) -> Text {
 
 test "each team that's between a new hire and the free desk gives up one desk" {
   rows = rows_for(0, 3, 0) + rows_for(1, 4, 3) + rows_for(2, 4, 7) + rows_for(3, 4, 11)
-  expect monday_score(plain_office([4, 4, 4, 4], 1, 16), rows, each(0..5)) == (0, 3)
+  expect score_keeping(plain_office([4, 4, 4, 4], 1, 16), rows, each(0..5)) == (0, 3)
 }
 
 test "a split stays on a day that's just as it was saved, and is mended on any other" {
   office = plain_office([2, 1], 1, each(4, 20))
   rows = "P0-0,T0,d0,,,,\nP0-1,T0,d3,,,,\n"
-  expect monday_score(office, "{rows}P1-0,T1,d2,,,,", 1) == (1, 0)
-  expect monday_score(office, "{rows}P1-0,Renamed,d2,,,,", 1) == (0, 1)
-  expect monday_score(office, rows, 1) == (0, 1)
+  expect score_keeping(office, "{rows}P1-0,T1,d2,,,,", 1) == (1, 0)
+  expect score_keeping(office, "{rows}P1-0,Renamed,d2,,,,", 1) == (0, 1)
+  expect score_keeping(office, rows, 1) == (0, 1)
 }
 
 test "a new hire who needs someone's desk gets it" {
   map = List.filled_by(14, desk => "d{desk}").join(" ")
   office = office_of("A,1,,", "Ann,A,\nBo,A,\nCy,A,lamp", "{map}\nlamp: d4")
-  expect monday_score(office, "Ann,A,d4,,,,\nBo,A,d5,,,,", each(0..5)) == (0, 1)
+  expect score_keeping(office, "Ann,A,d4,,,,\nBo,A,d5,,,,", each(0..5)) == (0, 1)
 }
 
 // Rooms of any shape, and a team that fills or nearly fills each of most of them.
@@ -58,17 +50,12 @@ test "however soon it stops, no team is split if each could have a room of its o
   set_time_limit(120s)
   office = office_with_own_rooms(seed)
   saved = stale_plan(office, seed)
-  monday = Routine.of(office, saved).days[0]
-  teams = List.filled_by(office.teams.size, team => Size(team))
   var rng = random.new(seed)
   max_effort = each(0, 3_000_000)
-  seats =
-    seat(office, Distances(office.floor), monday, teams, 0, max_effort, edit rng).seating.seats
-  expect seats.map(seat => seat.person).sorted() == office.people_by_team()
-    and Set.of(seats.map(seat => seat.desk)).size == seats.size
-
-  (splits, moves) = seating_score(office, saved, :monday, seats)
-  expect if monday.is_repeated_by(office, teams) { moves == 0 } else { splits == 0 }
+  (splits, moves) = monday_score(office, saved, day => seat(day, 0, max_effort, edit rng).seating)
+  teams = List.filled_by(office.teams.size, team => Size(team))
+  is_repeated = Routine.of(office, saved).days[0].is_repeated_by(office, teams)
+  expect if is_repeated { moves == 0 } else { splits == 0 }
 }
 
 // These seeds are fixed, because nothing makes the search certain to find the best.
@@ -79,11 +66,6 @@ test "the search does as well as trying every seating, on floors that allow both
   var office = plain_office(List.filled_by(3, _ => rng.between(2, 4)), 5, 1)
   office.floor = floor.read("a1 a2 a3 . a4 a5\nb1 b2 . b3 b4 b5\n. c1 ~ c2 . .")
   saved = stale_plan(office, seed)
-  monday = Routine.of(office, saved).days[0]
-  teams: List<Size> = [0, 1, 2]
-
-  var effort = 0
-  found = search(office, Distances(office.floor), monday, teams, 0, 10_000_000, edit rng).seating
-  expect seating_score(office, saved, :monday, found.seats)
-    == seating_score(office, saved, :monday, small_floor.seat(office, monday, teams, edit effort))
+  expect monday_score(office, saved, day => search(day, 0, 10_000_000, edit rng).seating)
+    == monday_score(office, saved, day => small_floor.seat(day).seating)
 }

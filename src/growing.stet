@@ -1,23 +1,17 @@
 // Grows a patch of desks for each team that's in on a day, and gives its people their desks.
 import graph
 import random { Rng }
-import ./distances { Distances }
 import ./floor { Floor }
-import ./office { Office, Person }
+import ./office { Person }
 import ./plan { Seat }
+import ./workday { Workday }
 
-// The teams have to be ones that can all be seated. Everyone gets a desk that suits them, even if
-// that's outside their team's patch. The patches grow out from the `kept` seats, whose people stay
-// in them unless someone else needs their desks.
-pub fn seat(
-  office: Office,
-  distances: Distances,
-  teams: [Size],
-  edit rng: Rng,
-  kept: [Seat] = [],
-) -> List<Seat> {
+// Everyone gets a desk that suits them, even if that's outside their team's patch. The patches grow
+// out from the `kept` seats, whose people stay in them unless someone else needs their desks.
+pub fn seat(day: Workday, edit rng: Rng, kept: [Seat] = []) -> List<Seat> {
+  office = day.office
   var is_free = List.filled(office.floor.desks.size, true)
-  var patches = List.filled(office.teams.size, List<Size>()), order = copy teams
+  var patches = List.filled(office.teams.size, List<Size>()), order = copy day.teams
   var kept_desks = List<Size?>.filled(office.people.size, none)
   for seat in kept {
     is_free[seat.desk] = false
@@ -32,26 +26,25 @@ pub fn seat(
       if person.team == team and kept_desks[index] is none { members.push(person) }
     }
 
-    grow(office, distances, members, edit patches[team], edit is_free, edit rng)
+    grow(day, members, edit patches[team], edit is_free, edit rng)
   }
 
-  assign(office, distances, teams, patches, kept_desks)
+  assign(day, patches, kept_desks)
 }
 
 // Adds a free desk to the patch for each member, starting with those who need equipment.
 fn grow(
-  office: Office,
-  distances: Distances,
+  day: Workday,
   members: [Person],
   edit patch: List<Size>,
   edit is_free: List<Bool>,
   edit rng: Rng,
 ) {
-  desks = office.floor.desks
+  desks = day.office.floor.desks
   var unserved = members.filter(person => not person.needs.is_empty())
   var candidates = List.filled_by(desks.size, desk => Size(desk)).filter(desk => is_free[desk])
   rng.shuffle(edit candidates)  // This breaks ties differently in each attempt.
-  if patch.is_empty() and area_for(office.floor, members, candidates) is some(area) {
+  if patch.is_empty() and area_for(day.office.floor, members, candidates) is some(area) {
     candidates.retain(desk => area.has(desk))
   }
 
@@ -62,7 +55,7 @@ fn grow(
 
       // Hugging walls and other teams leaves the free desks in one piece for the teams to come.
       openness = desks[desk].neighbors.count(other => is_free[other])
-      remoteness = patch.sum(other => distances.between(desk, other))
+      remoteness = patch.sum(other => day.distances.between(desk, other))
       (is_apart, not is_wanted, remoteness + openness * (patch.size + 1))
     }) else panic("there are enough desks for the teams that are in")
 
@@ -96,20 +89,14 @@ fn area_for(floor: Floor, members: [Person], free: [Size]) -> Set<Size>? {
 }
 
 // Matches people with desks that suit them, as near to their teams' patches as can be.
-fn assign(
-  office: Office,
-  distances: Distances,
-  teams: [Size],
-  patches: [List<Size>],
-  kept_desks: [Size?],
-) -> List<Seat> {
-  desks = office.floor.desks
+fn assign(day: Workday, patches: [List<Size>], kept_desks: [Size?]) -> List<Seat> {
+  desks = day.office.floor.desks
   var people = List<Size>(), costs = List<u32>()
-  for index, person in office.people {
-    if not teams.has(person.team) { continue }
+  for index, person in day.office.people {
+    if not day.teams.has(person.team) { continue }
     people.push(index)
     for at, desk in desks {
-      distance = patches[person.team].map(other => distances.between(at, other)).min()
+      distance = patches[person.team].map(other => day.distances.between(at, other)).min()
         else panic("a team's patch has a desk for each of its people")
       cost = distance + if kept_desks[index] is some(kept) and kept != at { desks.size } else { 0 }
 

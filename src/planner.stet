@@ -6,8 +6,9 @@ import ./growing
 import ./week_keeping
 import ./office { Office, Weekday }
 import ./plan { Plan, has_no_plan, no_plan_misses_fewer }
-import ./desk_annealing { Seating }
+import ./desk_annealing
 import ./week_search
+import ./workday { Seating, Workday }
 import ./desk_keeping
 import ./routine { Routine }
 import ./schedule
@@ -30,7 +31,8 @@ pub fn make(office: Office, seed: Int, routine: Routine = Routine {}) -> Outcome
   chosen = schedule.choose(office, edit rng)
   distances = Distances(office.floor)
   seating = Weekday.all.map(day => {
-    seat_day(office, distances, schedule.teams_in(chosen.week, day), edit rng).seats
+    teams = schedule.teams_in(chosen.week, day)
+    seat_day(Workday { office, distances, teams, saved: routine.days[Int(day)] }, edit rng).seats
   })
 
   first = Plan.of(office, chosen.week, seating) else panic("the searches keep the rules")
@@ -47,16 +49,8 @@ fn keep(office: Office, routine: Routine, edit rng: Rng) -> Plan {
   distances = Distances(office.floor)
   seating = Weekday.all.map(day => {
     (saved, teams) = (routine.days[Int(day)], schedule.teams_in(week, day))
-    effort = desk_keeping.full_effort
-    desk_keeping.seat(
-      office,
-      distances,
-      saved,
-      teams,
-      hoped_splits: 0,
-      effort,
-      edit rng,
-    ).seating.seats
+    workday = Workday { office, distances, teams, saved }
+    desk_keeping.seat(workday, hoped_splits: 0, desk_keeping.full_effort, edit rng).seating.seats
   })
 
   // The week and its seats have taken longer than usual, which leaves less time for other weeks.
@@ -68,13 +62,11 @@ fn keep(office: Office, routine: Routine, edit rng: Rng) -> Plan {
 const max_attempts = 12
 
 // Starts again with new patches for as long as some team is split.
-fn seat_day(office: Office, distances: Distances, teams: [Size], edit rng: Rng) -> Seating {
+fn seat_day(day: Workday, edit rng: Rng) -> Seating {
   var attempts = List<Seating>()
   while attempts.size < max_attempts and attempts.all(seating => seating.scatter.splits > 0) {
-    grown = growing.seat(office, distances, teams, edit rng)
-    attempts.push(
-      desk_annealing.improve(office, distances, grown, desk_annealing.full_effort, edit rng)
-    )
+    grown = growing.seat(day, edit rng)
+    attempts.push(desk_annealing.improve(day, grown, desk_annealing.full_effort, edit rng))
   }
 
   attempts.min_by(seating => seating.scatter) else panic("there's always a first attempt")

@@ -1,4 +1,5 @@
 import ./floor
+import ./routine { SavedDay }
 import ./samples { fewest_splits, office_of, plain_office, small_office }
 
 fn split_count(plan: Plan) -> Int { Weekday.all.sum(day => plan.splits_on(day).size) }
@@ -58,7 +59,8 @@ test "no team is split if each could have a room of its own" (seed: u32) {
   if sizes.is_empty() { return }
   office = office_with_rooms(sizes, widths)
   teams = List.filled_by(sizes.size, team => Size(team))
-  expect seat_day(office, Distances(office.floor), teams, edit rng).scatter.splits == 0
+  day = Workday { office, distances: Distances(office.floor), teams, saved: SavedDay {} }
+  expect seat_day(day, edit rng).scatter.splits == 0
 }
 
 // From Monday to Thursday, Legal needs the only desk beside Ann's.

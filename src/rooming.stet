@@ -9,9 +9,10 @@ import ./growing
 import ./office { Office }
 import ./patches
 import ./plan { Seat }
-import ./desk_annealing { Seating }
-import ./desk_keeping { Outcome }
+import ./desk_annealing
+import ./desk_keeping
 import ./routine { SavedDay }
+import ./workday { Outcome, Seating, Workday }
 
 // These are in the units of charges.stet. Every team gets a room, whatever that takes.
 const max_effort = 100_000_000
@@ -22,25 +23,17 @@ const rounds_per_room = 4
 
 // Returns `known` unless it finds fewer splits, or else fewer moves. It draws from a copy of `rng`,
 // so it changes nothing else in a plan.
-pub fn improve(
-  office: Office,
-  distances: Distances,
-  saved: SavedDay,
-  teams: [Size],
-  known: Seating,
-  rng: Rng,
-) -> Outcome {
+pub fn improve(day: Workday, known: Seating, rng: Rng) -> Outcome {
+  (office, teams) = (day.office, day.teams)
   score = (known.scatter.splits, known.scatter.moves)
   has_needs = office.people.any(person => teams.has(person.team) and not person.needs.is_empty())
-  if has_needs or score == (0, saved.forced_moves(teams)) {
-    return Outcome { seating: known, effort: 0 }
-  }
+  if has_needs or score == (0, day.forced_moves()) { return Outcome { seating: known, effort: 0 } }
 
-  rooms = rooms_of(office, saved, teams)
-  best = own_rooms(office, rooms, teams) else return Outcome { seating: known, effort: 0 }
+  rooms = rooms_of(day)
+  best = own_rooms(day, rooms) else return Outcome { seating: known, effort: 0 }
   headcounts = List.filled_by(office.teams.size, team => office.headcount(team))
   var search = Search { office, rooms, headcounts, best, rng: copy rng }
-  found = desk_annealing.assess(office, distances, search.run(), saved)
+  found = desk_annealing.assess(day, search.run())
   is_better = (found.scatter.splits, found.scatter.moves) < score
   Outcome { seating: if is_better { found } else { known }, effort: search.effort }
 }
@@ -52,18 +45,20 @@ type Room {
   regulars: Set<Size>,  // The teams that have saved desks here.
 }
 
-fn rooms_of(office: Office, saved: SavedDay, teams: [Size]) -> List<Room> {
+fn rooms_of(day: Workday) -> List<Room> {
+  (office, teams) = (day.office, day.teams)
   neighbors = office.floor.desks.map(desk => desk.neighbors.map(other => Int(other)))
   graph.Graph.of_lists(neighbors).connected_components().to_lists().map(members => {
     desks = members.map(desk => Size(desk)).sorted()
-    inside = saved.within(office, desks)
+    inside = day.saved.within(office, desks)
     regulars = Set.of(inside.seats_for(office, teams).map(seat => office.people[seat.person].team))
     Room { desks, saved: inside, regulars }
   })
 }
 
 // Returns the teams in each room, which are one at most. As few people as can be leave their rooms.
-fn own_rooms(office: Office, rooms: [Room], teams: [Size]) -> List<List<Size>>? {
+fn own_rooms(day: Workday, rooms: [Room]) -> List<List<Size>>? {
+  (office, teams) = (day.office, day.teams)
   var costs = List<u32>()
   for team in teams {
     headcount = office.headcount(team)
@@ -90,7 +85,8 @@ fn Room.seat(self, office: Office, teams: [Size], edit effort: Int, edit rng: Rn
   if teams.is_empty() { return Fit { seats: [], moves: 0 } }
   inside = Office { ..office, floor: office.floor.only(@desks) }
   distances = Distances(inside.floor)
-  outcome = desk_keeping.seat_anew(inside, distances, @saved, teams, 0, effort_per_room, edit rng)
+  day = Workday { office: inside, distances, teams, saved: @saved }
+  outcome = desk_keeping.seat_anew(day, hoped_splits: 0, effort_per_room, edit rng)
   effort += outcome.effort
 
   var seats = outcome.seating.seats
@@ -101,9 +97,12 @@ fn Room.seat(self, office: Office, teams: [Size], edit effort: Int, edit rng: Rn
     largest = patches.find(inside.floor, seats.map(seat => seat.desk)).max_by(patch => patch.size)
       else panic("a split team has patches")
     kept = seats.filter(seat => largest.has(seat.desk))
-    grown = growing.seat(inside, distances, teams, edit rng, kept)
-    seats =
-      desk_annealing.improve(inside, distances, grown, effort_per_room, edit rng, @saved).seats
+    seats = desk_annealing.improve(
+      day,
+      growing.seat(day, edit rng, kept),
+      effort_per_room,
+      edit rng,
+    ).seats
     effort += effort_per_room
   }
 

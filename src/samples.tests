@@ -1,11 +1,14 @@
 // Offices for the tests of other modules, and slow models of what can be seated, and how well.
 import random { Rng }
+import ./distances { Distances }
 import ./floor
 import ./office { Office, Overlap, Person, Team, Weekday }
 import ./patches
 import ./plan { Plan, Seat }
+import ./routine { Routine }
 import ./saved { Saved }
 import ./sheets
+import ./workday { Seating, Workday }
 
 // Takes the rows of the two CSV files, without their headers.
 pub fn office_of(teams: Str, roster: Str, map: Str) -> Office {
@@ -132,6 +135,21 @@ pub fn seating_score(office: Office, saved: Saved, day: Weekday, seats: [Seat]) 
   })
 
   (patch_counts(office, seats).count(count => count > 1), moves)
+}
+
+// Returns the splits and moves that `search` gets on a Monday when every team is in. It has to seat
+// each person once, at a desk of their own, and to count as the model does.
+pub fn monday_score(office: Office, saved: Saved, search: fn(Workday) -> Seating) -> (Int, Int) {
+  distances = Distances(office.floor)
+  routine = Routine.of(office, saved)
+  teams = List.filled_by(office.teams.size, team => Size(team))
+  Seating { seats, scatter } = search(Workday { office, distances, teams, saved: routine.days[0] })
+  expect seats.map(seat => seat.person).sorted() == office.people_by_team().sorted()
+    and Set.of(seats.map(seat => seat.desk)).size == seats.size
+
+  score = seating_score(office, saved, :monday, seats)
+  expect score == (scatter.splits, scatter.moves)
+  score
 }
 
 // Like `fewest_splits`, but it returns the least `seating_score`.

@@ -1,33 +1,37 @@
 // Finds the very best seating of a day on a small floor: the fewest splits, and then the fewest
 // moves from the saved desks.
 import ./charges
+import ./desk_annealing
 import ./floor { Floor }
-import ./office { Office }
 import ./patches
 import ./plan { Seat }
-import ./routine { SavedDay }
+import ./workday { Outcome, Workday }
 
 // The work grows about threefold with each desk.
 pub const max_desks = 12
 
-// The teams have to be ones that can all be seated. It adds its work to `effort`, in the units of
-// charges.stet.
-pub fn seat(office: Office, saved: SavedDay, teams: [Size], edit effort: Int) -> List<Seat> {
-  require office.floor.desks.size <= max_desks
+pub fn is_small(floor: Floor) -> Bool { floor.desks.size <= max_desks }
 
-  people = office.people_by_team().filter(person => teams.has(office.people[person].team))
+pub fn seat(day: Workday) -> Outcome {
+  require is_small(day.office.floor)
+
+  office = day.office
+  people = office.people_by_team().filter(person => day.teams.has(office.people[person].team))
   turns = List.filled_by(people.size, at => {
     next_team = people.get(at + 1).map(next => office.people[next].team)
     Turn {
-      choices: choices_for(office, saved, people[at]),
+      choices: choices_for(day, people[at]),
       ends_team: next_team != office.people[people[at]].team,
     }
   })
 
   var search = Search { floor: office.floor }
   search.explore(turns, Partial {}, Cost {})
-  effort += charges.seating_a_person * search.steps
-  search.best?.seats else panic("there are suitable desks for the teams that are in")
+  best = search.best else panic("there are suitable desks for the teams that are in")
+  Outcome {
+    seating: desk_annealing.assess(day, best.seats),
+    effort: charges.seating_a_person * search.steps,
+  }
 }
 
 data Cost { splits: Int = 0, moves: Int = 0 }
@@ -45,13 +49,13 @@ type Turn { choices: List<Choice>, ends_team: Bool }
 type Choice { seat: Seat, is_move: Bool }
 
 // Their saved desk comes first, since a good seating that's found early rules out most others.
-fn choices_for(office: Office, saved: SavedDay, person: Size) -> List<Choice> {
-  desks = office.floor.desks
+fn choices_for(day: Workday, person: Size) -> List<Choice> {
+  desks = day.office.floor.desks
   List
     .filled_by(desks.size, desk => Seat { person, desk: Size(desk) })
-    .filter(seat => office.people[person].is_suited_by(desks[seat.desk]))
-    .sorted_by(seat => saved.desk_of(person) != seat.desk)
-    .map(seat => Choice { seat, is_move: saved.is_move(seat) })
+    .filter(seat => day.office.people[person].is_suited_by(desks[seat.desk]))
+    .sorted_by(seat => day.saved.desk_of(person) != seat.desk)
+    .map(seat => Choice { seat, is_move: day.saved.is_move(seat) })
 }
 
 type Search {

@@ -1,3 +1,4 @@
+import ./distances { Distances }
 import ./office { Weekday }
 import ./routine { Routine }
 import ./samples { best_seating, seating_score, small_office, stale_plan }
@@ -11,8 +12,9 @@ test "no seating has fewer splits, or else fewer moves" (seed: u32) {
   if people.size > office.floor.desks.size { return }
   best = best_seating(office, saved, day, people, []) else return
 
-  var effort = 0
-  seats = seat(office, Routine.of(office, saved).days[Int(day)], teams, edit effort)
+  distances = Distances(office.floor)
+  routine = Routine.of(office, saved)
+  seats = seat(Workday { office, distances, teams, saved: routine.days[Int(day)] }).seating.seats
   expect seats.map(seat => seat.person) == people
     and Set.of(seats.map(seat => seat.desk)).size == seats.size
   expect seats.all(seat => office.people[seat.person].is_suited_by(office.floor.desks[seat.desk]))

@@ -6,11 +6,12 @@ import ./distances { Distances }
 import ./growing
 import ./office { Office, Weekday }
 import ./plan { Plan, Seat }
-import ./desk_annealing { Seating }
+import ./desk_annealing
 import ./desk_keeping
 import ./routine { Routine, SavedDay }
 import ./schedule
 import ./small_floor
+import ./workday { Seating, Workday }
 
 // There are many days to try, so each gets far less than a day of the first plan did.
 const max_attempts = 6
@@ -61,7 +62,7 @@ pub fn Trials.new(plan: Plan, distances: Distances, routine: Routine, edit rng: 
 // For a small floor. Every day gets its very best seats, and no hope rests on a search that may
 // miss.
 pub fn Trials.exact(office: Office, distances: Distances, routine: Routine) -> Trials {
-  require office.floor.desks.size <= small_floor.max_desks
+  require small_floor.is_small(office.floor)
 
   Trials { office, distances, routine, is_exact: true }
 }
@@ -98,10 +99,10 @@ fn Trials.run(edit self, crowd: Crowd, edit rng: Rng) -> Seating? {
   if capacity.broken_limit(@office, teams) is not none { return none }
 
   (hoped, _) = try @hoped_for(crowd)
+  saved = if crowd.day is some(day) { @routine.days[Int(day)] } else { SavedDay {} }
+  day = Workday { office: @office, distances: @distances, teams, saved }
   if @is_exact or not @routine.is_blank() {
-    saved = if crowd.day is some(day) { @routine.days[Int(day)] } else { SavedDay {} }
-    outcome =
-      desk_keeping.seat(@office, @distances, saved, teams, hoped, reseating_effort, edit rng)
+    outcome = desk_keeping.seat(day, hoped, reseating_effort, edit rng)
     @effort += outcome.effort
     return outcome.seating
   }
@@ -109,8 +110,8 @@ fn Trials.run(edit self, crowd: Crowd, edit rng: Rng) -> Seating? {
   var attempts = List<Seating>()
   while attempts.size < max_attempts and attempts.all(seating => seating.scatter.splits > hoped) {
     @effort += matching_effort + effort_per_attempt
-    grown = growing.seat(@office, @distances, teams, edit rng)
-    attempts.push(desk_annealing.improve(@office, @distances, grown, effort_per_attempt, edit rng))
+    grown = growing.seat(day, edit rng)
+    attempts.push(desk_annealing.improve(day, grown, effort_per_attempt, edit rng))
   }
 
   attempts.min_by(seating => seating.scatter) else panic("there's always a first attempt")

@@ -14,6 +14,7 @@ import ./routine { Routine }
 import ./schedule
 import ./small_floor
 import ./trials { Trials }
+import ./workday { Workday }
 
 const short_round = 2_000
 const long_round = 120_000  // These steps are enough to try every week for five teams.
@@ -102,7 +103,7 @@ pub fn search_in_full(first: Plan, distances: Distances, routine: Routine, edit 
   claim if first.office.teams.size > 5 or first.office.floor.desks.size > 12 { result == first }
 
   office = first.office
-  if office.teams.size > max_teams_in_full or office.floor.desks.size > small_floor.max_desks {
+  if office.teams.size > max_teams_in_full or not small_floor.is_small(office.floor) {
     return first
   }
 
@@ -258,10 +259,10 @@ fn Search.round_off_patches(edit self, distances: Distances, edit rng: Rng) {
   seating = Weekday.all.map(day => {
     (seats, saved) = (@best.seating[Int(day)], @routine.days[Int(day)])
     teams = schedule.teams_in(@best.week, day)
-    if saved.is_repeated_by(office, teams) { return seats }
-    rounded =
-      desk_annealing.improve(office, distances, seats, desk_annealing.full_effort, edit rng, saved)
-    rooming.improve(office, distances, saved, teams, rounded, rng).seating.seats
+    workday = Workday { office, distances, teams, saved }
+    if workday.is_repeated() { return seats }
+    rounded = desk_annealing.improve(workday, seats, desk_annealing.full_effort, edit rng)
+    rooming.improve(workday, rounded, rng).seating.seats
   })
 
   @keep_unless_worse(@best.week, seating)
