@@ -18,8 +18,6 @@ pub data Prices {
   spread: F64 = 1.0,
 }
 
-pub const full_effort = 40_000_000
-
 const hottest = 60.0
 const coldest = 4.0
 

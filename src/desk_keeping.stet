@@ -1,17 +1,14 @@
-// Seats a day that has a saved plan: with the fewest splits, and then with the fewest moves.
+// Seats a day from its saved desks: with the fewest splits that it finds, and then the fewest
+// moves.
 import random { Rng }
 import ./charges
+import ./desk_annealing { Prices }
 import ./growing
 import ./office { Office }
 import ./patches
 import ./plan { Seat }
-import ./desk_annealing { Prices }
-import ./rooming
 import ./routine { SavedDay }
-import ./small_floor
 import ./workday { Outcome, Workday }
-
-pub const full_effort = 300_000_000
 
 const least_effort = 1_000_000
 
@@ -20,26 +17,10 @@ const returning = Prices { split: 1000.0, extra_patch: 0.0, gap: 0.0, spread: 0.
 
 // It stops after about `max_effort`, or as soon as it has no more than `hoped_splits`, and has
 // moved only those who have to move.
-pub fn seat(day: Workday, hoped_splits: Int, max_effort: Int, edit rng: Rng) -> Outcome {
-  if day.is_repeated() {
-    return Outcome { seating: desk_annealing.assess(day, day.saved_seats()), effort: 0 }
-  }
-
-  first = seat_anew(day, hoped_splits, max_effort, edit rng)
-  if first.seating.scatter.splits == 0 { return first }
-  by_room = rooming.improve(day, first.seating, rng)
-  Outcome { seating: by_room.seating, effort: first.effort + by_room.effort }
-}
-
-// Like `seat`, but it takes no notice of rooms, or of a day that's just as it was saved.
-pub fn seat_anew(day: Workday, hoped_splits: Int, max_effort: Int, edit rng: Rng) -> Outcome {
-  if small_floor.is_small(day.office.floor) { return small_floor.seat(day) }
-  search(day, hoped_splits, max_effort, edit rng)
-}
-
+//
 // Each attempt lets some teams leave their saved desks, joins up the teams that are split, and then
 // brings people back. Many brief attempts suit a small change, so the long ones come later.
-fn search(day: Workday, hoped_splits: Int, max_effort: Int, edit rng: Rng) -> Outcome {
+pub fn seat(day: Workday, hoped_splits: Int, max_effort: Int, edit rng: Rng) -> Outcome {
   office = day.office
   kept = day.saved_seats()
   first = growing.seat(day, edit rng, kept)

@@ -2,17 +2,14 @@
 // saved plan to stay close to, it tries other weeks. Last, a small office is searched in full.
 import random { Rng }
 import ./distances { Distances }
-import ./growing
-import ./week_keeping
 import ./office { Office, Weekday }
 import ./plan { Plan, has_no_plan, no_plan_misses_fewer }
-import ./desk_annealing
-import ./week_search
-import ./workday { Seating, Workday }
-import ./desk_keeping
 import ./routine { Routine }
-import ./schedule
+import ./schedule { Schedule }
+import ./seating { Seater }
 import ./shortage { Shortage }
+import ./week_keeping
+import ./week_search
 
 // `has_most_overlaps` is true if it's certain that no other week has more of them.
 pub data Outcome { plan: Plan, has_most_overlaps: Bool }
@@ -24,50 +21,35 @@ pub fn make(office: Office, seed: Int, routine: Routine = Routine {}) -> Outcome
   claim if succeeds and result.has_most_overlaps { no_plan_misses_fewer(office, result.plan.week) }
 
   var rng = random.new(seed)
-  if not routine.is_blank() {
-    return Outcome { plan: keep(office, routine, edit rng), has_most_overlaps: false }
-  }
-
-  chosen = schedule.choose(office, edit rng)
+  chosen = choose_week(office, routine, edit rng)
   distances = Distances(office.floor)
+  seater = Seater { office, distances, routine }
   seating = Weekday.all.map(day => {
-    teams = schedule.teams_in(chosen.week, day)
-    seat_day(Workday { office, distances, teams, saved: routine.days[Int(day)] }, edit rng).seats
+    crowd = seater.crowd_on(chosen.week, day)
+    seater.seat(crowd, :first_plan, hoped_splits: 0, edit rng).seating.seats
   })
 
   first = Plan.of(office, chosen.week, seating) else panic("the searches keep the rules")
-  improved = week_search.improve(first, distances, edit rng)
-  plan = week_search.search_in_full(improved, distances, Routine {}, edit rng)
+
+  // With a saved plan, the first one has taken longer, which leaves less time for other weeks.
+  max_effort = if routine.is_blank() {
+    week_search.full_effort
+  } else {
+    week_search.full_effort / 3
+  }
+
+  improved = week_search.improve(first, distances, edit rng, max_effort, routine)
+  plan = week_search.search_in_full(improved, distances, routine, edit rng)
   Outcome { plan, has_most_overlaps: chosen.is_best }
 }
 
-fn keep(office: Office, routine: Routine, edit rng: Rng) -> Plan {
+// Only the search that ignores saved days can tell that no week has more overlaps.
+fn choose_week(office: Office, routine: Routine, edit rng: Rng) -> Schedule {
   claim if fails Shortage(_) { has_no_plan(office) }
-  claim if succeeds { result.office == office }
-
-  week = week_keeping.choose(office, routine, edit rng)
-  distances = Distances(office.floor)
-  seating = Weekday.all.map(day => {
-    (saved, teams) = (routine.days[Int(day)], schedule.teams_in(week, day))
-    workday = Workday { office, distances, teams, saved }
-    desk_keeping.seat(workday, hoped_splits: 0, desk_keeping.full_effort, edit rng).seating.seats
-  })
-
-  // The week and its seats have taken longer than usual, which leaves less time for other weeks.
-  first = Plan.of(office, week, seating) else panic("the searches keep the rules")
-  improved = week_search.improve(first, distances, edit rng, week_search.full_effort / 3, routine)
-  week_search.search_in_full(improved, distances, routine, edit rng)
-}
-
-const max_attempts = 12
-
-// Starts again with new patches for as long as some team is split.
-fn seat_day(day: Workday, edit rng: Rng) -> Seating {
-  var attempts = List<Seating>()
-  while attempts.size < max_attempts and attempts.all(seating => seating.scatter.splits > 0) {
-    grown = growing.seat(day, edit rng)
-    attempts.push(desk_annealing.improve(day, grown, desk_annealing.full_effort, edit rng))
+  claim if succeeds and result.is_best {
+    routine.is_blank() and no_plan_misses_fewer(office, result.week)
   }
 
-  attempts.min_by(seating => seating.scatter) else panic("there's always a first attempt")
+  if routine.is_blank() { return schedule.choose(office, edit rng) }
+  Schedule { week: week_keeping.choose(office, routine, edit rng), is_best: false }
 }

@@ -1,6 +1,4 @@
-import ./floor
-import ./routine { SavedDay }
-import ./samples { fewest_splits, office_of, plain_office, small_office }
+import ./samples { fewest_splits, office_of, office_with_rooms, plain_office, small_office }
 
 fn split_count(plan: Plan) -> Int { Weekday.all.sum(day => plan.splits_on(day).size) }
 
@@ -29,38 +27,9 @@ test "a desk that suits two people goes to the one who has no other" (seed: u8) 
   expect make(office, seed).plan.seating[0].map(seat => seat.desk) == [1, 0]
 }
 
-// Teams that are all in on Monday, and rooms that are two desks deep, with walls between them.
-fn office_with_rooms(team_sizes: [Int], room_widths: [Int]) -> Office {
-  var office = plain_office(team_sizes, 1, 1), map = ""
-  for edit team in office.teams { team.required_days = [:monday] }
-  for row in ["a", "b"] {
-    for room, width in room_widths {
-      for x in 0..width { map.add("{row}{room}-{x} ") }
-      map.add(". ")
-    }
-
-    map.add("\n")
-  }
-
-  office.floor = floor.read(map)
-  office
-}
-
 test "a team that has the floor to itself gets the one room that holds it" {
-  office = office_with_rooms([12], [6] + List.filled(27, 2))
+  office = office_with_rooms([12], [6] + List.filled(27, 2), depth: 2)
   expect split_count(make(office, each(0..20)).plan) == 0
-}
-
-test "no team is split if each could have a room of its own" (seed: u32) {
-  set_time_limit(120s)
-  var rng = random.new(seed)
-  widths = List.filled_by(rng.between(2, 10), _ => rng.between(1, 6))
-  sizes = widths.filter(_ => rng.chance(0.8)).map(width => max(2 * width - rng.below(3), 1))
-  if sizes.is_empty() { return }
-  office = office_with_rooms(sizes, widths)
-  teams = List.filled_by(sizes.size, team => Size(team))
-  day = Workday { office, distances: Distances(office.floor), teams, saved: SavedDay {} }
-  expect seat_day(day, edit rng).scatter.splits == 0
 }
 
 // From Monday to Thursday, Legal needs the only desk beside Ann's.

@@ -1,17 +1,18 @@
-// Seats a day that has a saved plan room by room, if nobody needs equipment and each team could
-// have a room of its own. No team is split then. That may take whole teams trading rooms, which a
-// search that moves people one at a time seldom finds.
+// Seats a day room by room, if nobody needs equipment and each team could have a room of its own.
+// No team is split then. That may take whole teams trading rooms, which a search that moves people
+// one at a time seldom finds.
 import graph
 import random { Rng }
 import ./charges
+import ./desk_annealing
+import ./desk_keeping
 import ./distances { Distances }
 import ./growing
 import ./office { Office }
 import ./patches
 import ./plan { Seat }
-import ./desk_annealing
-import ./desk_keeping
 import ./routine { SavedDay }
+import ./small_floor
 import ./workday { Outcome, Seating, Workday }
 
 // These are in the units of charges.stet. Every team gets a room, whatever that takes.
@@ -86,7 +87,12 @@ fn Room.seat(self, office: Office, teams: [Size], edit effort: Int, edit rng: Rn
   inside = Office { ..office, floor: office.floor.only(@desks) }
   distances = Distances(inside.floor)
   day = Workday { office: inside, distances, teams, saved: @saved }
-  outcome = desk_keeping.seat_anew(day, hoped_splits: 0, effort_per_room, edit rng)
+  outcome = if small_floor.is_small(inside.floor) {
+    small_floor.seat(day)
+  } else {
+    desk_keeping.seat(day, hoped_splits: 0, effort_per_room, edit rng)
+  }
+
   effort += outcome.effort
 
   var seats = outcome.seating.seats
@@ -97,12 +103,8 @@ fn Room.seat(self, office: Office, teams: [Size], edit effort: Int, edit rng: Rn
     largest = patches.find(inside.floor, seats.map(seat => seat.desk)).max_by(patch => patch.size)
       else panic("a split team has patches")
     kept = seats.filter(seat => largest.has(seat.desk))
-    seats = desk_annealing.improve(
-      day,
-      growing.seat(day, edit rng, kept),
-      effort_per_room,
-      edit rng,
-    ).seats
+    grown = growing.seat(day, edit rng, kept)
+    seats = desk_annealing.improve(day, grown, effort_per_room, edit rng).seats
     effort += effort_per_room
   }
 

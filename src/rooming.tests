@@ -1,5 +1,4 @@
-import ./floor
-import ./samples { monday_score, plain_office, saved_of }
+import ./samples { monday_score, office_with_rooms, saved_of }
 
 // It starts with everyone at their saved desks. Each of `rows` has a team, a first desk and how
 // many sat from there on.
@@ -19,28 +18,18 @@ fn score_by_room(office: Office, rows: [(Int, Int, Int)], seed: Int) -> (Int, In
   })
 }
 
-// Each room is one row of desks.
-fn office_with_rooms(team_sizes: [Int], room_sizes: [Int]) -> Office {
-  var map = ""
-  for room, size in room_sizes {
-    map.add(List.filled_by(size, desk => "r{room}-{desk} ").join("") + ". ")
-  }
-
-  Office { ..plain_office(team_sizes, 1, 1), floor: floor.read(map) }
-}
-
 test "teams that share a room stay there, while two others trade theirs" {
-  office = office_with_rooms([7, 6, 3, 2], [6, 7, 5, 2])
+  office = office_with_rooms([7, 6, 3, 2], [6, 7, 5, 2], depth: 1)
   expect score_by_room(office, [(0, 0, 6), (1, 6, 6), (2, 13, 3), (3, 16, 2)], each(0..5))
     == (0, 12)
 }
 
 test "a team at both ends of a long room is joined at the end that has more of them" {
-  office = office_with_rooms([41], [150])
+  office = office_with_rooms([41], [150], depth: 1)
   expect score_by_room(office, [(0, 0, 15), (0, 125, 25)], each(0..5)) == (0, 15)
 }
 
 test "nobody moves if some team can't have a room of its own" {
-  office = office_with_rooms([7, 7], [6, 8])
+  office = office_with_rooms([7, 7], [6, 8], depth: 1)
   expect score_by_room(office, [(0, 0, 6), (1, 6, 7)], 1) == (1, 0)
 }

@@ -180,6 +180,23 @@ pub fn plain_office(sizes: [Int], day_count: Int, desk_count: Size) -> Office {
   office_of(teams, roster, List.filled_by(desk_count, desk => "d{desk}").join(" "))
 }
 
+// Teams that are all in on Monday, and rooms that are `depth` desks deep, with walls between them.
+pub fn office_with_rooms(team_sizes: [Int], room_widths: [Int], depth: Int) -> Office {
+  var office = plain_office(team_sizes, 1, 1), map = ""
+  for edit team in office.teams { team.required_days = [:monday] }
+  for y in 0..depth {
+    for room, width in room_widths {
+      for x in 0..width { map.add("r{room}-{y}-{x} ") }
+      map.add(". ")
+    }
+
+    map.add("\n")
+  }
+
+  office.floor = floor.read(map)
+  office
+}
+
 // An office that's too large to try every week, but is known to have a plan, because it's made from
 // one. Teams are added until the floor is full, and most people need all that their desks have, so
 // there's little to spare. Most of the overlaps are ones that the plan has.

@@ -8,8 +8,8 @@ import ./plan { Plan, has_no_plan, missed_count, no_plan_misses_fewer }
 import ./proofs/problem {
   Problem, Week, bound_applies, choices_of, days_of, is_at_most, load_of, missed_of,
 }
-import ./week_annealing
 import ./shortage { Shortage }
+import ./week_annealing
 
 part proofs/schedule
 

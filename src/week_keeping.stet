@@ -5,10 +5,10 @@ import ./capacity { Limit }
 import ./draft { Draft }
 import ./office { Office, Overlap, Weekday }
 import ./plan { has_no_plan }
-import ./week_annealing { Pull }
 import ./routine { Routine }
 import ./schedule
 import ./shortage { Shortage }
+import ./week_annealing { Pull }
 
 const fewest_steps_per_team = 200
 const most_steps_per_team = 100_000

@@ -8,13 +8,10 @@ import ./distances { Distances }
 import ./draft { Days, Draft }
 import ./office { Weekday }
 import ./plan { Plan, Seat, missed_count }
-import ./desk_annealing
-import ./rooming
 import ./routine { Routine }
-import ./schedule
+import ./seating { Seater }
 import ./small_floor
 import ./trials { Trials }
-import ./workday { Workday }
 
 const short_round = 2_000
 const long_round = 120_000  // These steps are enough to try every week for five teams.
@@ -77,7 +74,7 @@ pub fn improve(
 
   office = first.office
   blank = Draft(office, capacity.basic_limits(office), office.overlaps)
-  trials = Trials(first, distances, routine, edit rng)
+  trials = Trials(first, Seater { office, distances, routine }, edit rng)
   fewest_lost = List.filled_by(office.teams.size, team => routine.fewest_lost_by(office, team))
   var search = Search { routine, fewest_lost, best: first, rank, trials }
   while search.effort + search.trials.effort < max_effort and not search.is_satisfied(rank) {
@@ -91,7 +88,7 @@ pub fn improve(
     }
   }
 
-  if search.rank < rank or not routine.is_blank() { search.round_off_patches(distances, edit rng) }
+  if search.rank < rank or not routine.is_blank() { search.round_off_and_trade_rooms(edit rng) }
   search.best
 }
 
@@ -108,13 +105,13 @@ pub fn search_in_full(first: Plan, distances: Distances, routine: Routine, edit 
   }
 
   rank = rank_of(first, routine)
-  trials = Trials.exact(office, distances, routine)
+  trials = Trials.exact(Seater { office, distances, routine })
   fewest_lost = List.filled_by(office.teams.size, team => routine.fewest_lost_by(office, team))
   var search = Search { routine, fewest_lost, best: first, rank, trials }
   var draft = Draft(office, capacity.basic_limits(office), office.overlaps)
   search.try_every_week(edit draft, 0, fewest_lost.sum(), edit rng)
   if search.rank >= rank { return first }
-  search.round_off_patches(distances, edit rng)
+  search.round_off_and_trade_rooms(edit rng)
   search.best
 }
 
@@ -228,7 +225,7 @@ fn Search.is_promising(edit self, draft: Draft, lost: Int) -> Bool {
   week = draft.week()
   var splits = 0, moves = 0
   for day in Weekday.all {
-    hoped = @trials.hoped_for(@trials.crowd_on(week, day)) else return false
+    hoped = @trials.hoped_for(@trials.seater.crowd_on(week, day)) else return false
     splits += hoped.0
     moves += hoped.1
   }
@@ -242,7 +239,7 @@ fn Search.try_week(edit self, draft: Draft, edit rng: Rng) {
   week = draft.week()
   var seating = List<List<Seat>>()
   for day in Weekday.all {
-    seats = @trials.seat(@trials.crowd_on(week, day), edit rng) else return
+    seats = @trials.seat(@trials.seater.crowd_on(week, day), edit rng) else return
     if not @is_promising(draft, @routine.lost_in(draft)) { return }
     seating.push(seats)
   }
@@ -250,19 +247,13 @@ fn Search.try_week(edit self, draft: Draft, edit rng: Rng) {
   @keep_unless_worse(week, seating)
 }
 
-// A trial is hasty, and may leave a team in one patch that straggles. And a day that avoided a
-// split by luck may have moved more teams than it had to.
-fn Search.round_off_patches(edit self, distances: Distances, edit rng: Rng) {
+fn Search.round_off_and_trade_rooms(edit self, edit rng: Rng) {
   claim @follows(old self)
 
-  office = @best.office
+  seater = @trials.seater
   seating = Weekday.all.map(day => {
-    (seats, saved) = (@best.seating[Int(day)], @routine.days[Int(day)])
-    teams = schedule.teams_in(@best.week, day)
-    workday = Workday { office, distances, teams, saved }
-    if workday.is_repeated() { return seats }
-    rounded = desk_annealing.improve(workday, seats, desk_annealing.full_effort, edit rng)
-    rooming.improve(workday, rounded, rng).seating.seats
+    crowd = seater.crowd_on(@best.week, day)
+    seater.round_off_and_trade_rooms(crowd, @best.seating[Int(day)], edit rng)
   })
 
   @keep_unless_worse(@best.week, seating)
