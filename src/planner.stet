@@ -1,7 +1,13 @@
-// Makes a plan: first the days, and then each day's desks. If that splits a team, or there's a
-// saved plan to stay close to, it tries other weeks. Last, a small office is searched in full.
+// Makes a plan, in four steps:
+//
+// 1. `schedule` chooses each team's days, or `week_keeping` does if there's a saved plan.
+// 2. `seating` chooses each day's desks.
+// 3. If that splits a team, or there's a saved plan to stay close to, `nearby_weeks` tries others.
+// 4. If the office is small, `every_week` searches it in full.
 import random { Rng }
 import ./distances { Distances }
+import ./every_week
+import ./nearby_weeks
 import ./office { Office, Weekday }
 import ./plan { Plan, has_no_plan, no_plan_misses_fewer }
 import ./routine { Routine }
@@ -9,7 +15,6 @@ import ./schedule { Schedule }
 import ./seating { Seater }
 import ./shortage { Shortage }
 import ./week_keeping
-import ./week_search
 
 // `has_most_overlaps` is true if it's certain that no other week has more of them.
 pub data Outcome { plan: Plan, has_most_overlaps: Bool }
@@ -33,13 +38,13 @@ pub fn make(office: Office, seed: Int, routine: Routine = Routine {}) -> Outcome
 
   // With a saved plan, the first one has taken longer, which leaves less time for other weeks.
   max_effort = if routine.is_blank() {
-    week_search.full_effort
+    nearby_weeks.full_effort
   } else {
-    week_search.full_effort / 3
+    nearby_weeks.full_effort / 3
   }
 
-  improved = week_search.improve(first, distances, edit rng, max_effort, routine)
-  plan = week_search.search_in_full(improved, distances, routine, edit rng)
+  improved = nearby_weeks.improve(first, distances, edit rng, max_effort, routine)
+  plan = every_week.improve(improved, distances, routine, edit rng)
   Outcome { plan, has_most_overlaps: chosen.is_best }
 }
 

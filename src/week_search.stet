@@ -1,207 +1,94 @@
-// Tries other weeks for a plan that splits a team, or that starts from a saved one. Seating a day
-// takes far longer than choosing a week, so this looks near the best week so far, and only seats
-// the weeks that could beat it.
+// Looks through weeks for a plan that beats the best so far, for nearby_weeks and every_week.
+// Seating a day takes far longer than choosing a week, so it only seats the weeks that could beat
+// it.
 import random { Rng }
 import ./capacity
 import ./charges
-import ./distances { Distances }
 import ./draft { Days, Draft }
 import ./office { Weekday }
-import ./plan { Plan, Seat, missed_count }
+import ./plan { Plan, Seat }
+import ./ranking { Rank, is_no_worse, rank_of }
 import ./routine { Routine }
-import ./seating { Seater }
-import ./small_floor
 import ./trials { Trials }
 
-const short_round = 2_000
-const long_round = 120_000  // These steps are enough to try every week for five teams.
-
-// The weeks grow up to tenfold with each team.
-const max_teams_in_full = 5
-
-// How good a plan is. Less is better, and the earlier fields matter most.
-data Rank { lost: Int, missed: Int, splits: Int, moves: Int, crowding: Int }
-
-Rank is Ordered
-
-fn rank_of(plan: Plan, routine: Routine) -> Rank {
-  claim result.describes(plan, routine)
-
-  Rank {
-    lost: routine.lost_days(plan),
-    missed: plan.missed_overlaps().size,
-    splits: Weekday.all.sum(day => plan.splits_on(day).size),
-    moves: routine.moves(plan),
-    crowding: plan.seating.sum(seats => seats.size * seats.size),
-  }
-}
-
-spec fn Rank.describes(self, plan: Plan, routine: Routine) -> Bool {
-  (@lost, @missed, @splits, @moves, @crowding) == faults_of(plan, routine)
-}
-
-// Lost days come first, then missed overlaps, the splits that the report lists, moves, and last
-// uneven attendance. With no saved plan, there are no lost days or moves.
-spec fn faults_of(plan: Plan, routine: Routine) -> (Int, Int, Int, Int, Int) {
-  splits = Weekday.all.sum(day => plan.splits_on(day).size)
-  squares = plan.seating.sum(seats => seats.size * seats.size)
-  missed = missed_count(plan.office.overlaps, plan.week)
-  (routine.lost_days(plan), missed, splits, routine.moves(plan), squares)
-}
-
-spec fn is_no_worse(plan: Plan, earlier: Plan, routine: Routine) -> Bool {
-  identical(plan.office, earlier.office) and faults_of(plan, routine) <= faults_of(earlier, routine)
-}
-
-// This is in the units of charges.stet, and comes to about five seconds.
-pub const full_effort = 3_000_000_000
-
-// Returns the best plan that it finds.
-pub fn improve(
-  first: Plan,
-  distances: Distances,
-  edit rng: Rng,
-  max_effort: Int = full_effort,
-  routine: Routine = Routine {},
-) -> Plan {
-  claim is_no_worse(result, first, routine)
-  claim if routine.is_blank() and Weekday.all.all(day => first.splits_on(day).is_empty()) {
-    result == first
-  }
-
-  rank = rank_of(first, routine)
-  if routine.is_blank() and rank.splits == 0 { return first }
-
-  office = first.office
-  blank = Draft(office, capacity.basic_limits(office), office.overlaps)
-  trials = Trials(first, Seater { office, distances, routine }, edit rng)
-  fewest_lost = List.filled_by(office.teams.size, team => routine.fewest_lost_by(office, team))
-  var search = Search { routine, fewest_lost, best: first, rank, trials }
-  while search.effort + search.trials.effort < max_effort and not search.is_satisfied(rank) {
-    // Most rounds are short, since one that starts badly spends all of its steps at a dead end.
-    steps_left = if rng.chance(0.05) { long_round } else { short_round }
-    var round = Round { draft: blank, turns: draw_turns(search.best, blank, edit rng), steps_left }
-    if search.find_promising(edit round, 0, fewest_lost.sum()) {
-      search.try_week(round.draft, edit rng)
-    } else if round.steps_left > 0 {
-      break  // It has looked at every week.
-    }
-  }
-
-  if search.rank < rank or not routine.is_blank() { search.round_off_and_trade_rooms(edit rng) }
-  search.best
-}
-
-// Returns the very best plan if the office is small, however much effort that takes. It leaves
-// `first` as it is unless another is better.
-pub fn search_in_full(first: Plan, distances: Distances, routine: Routine, edit rng: Rng) -> Plan {
-  claim is_no_worse(result, first, routine)
-  claim result == first or faults_of(result, routine) < faults_of(first, routine)
-  claim if first.office.teams.size > 5 or first.office.floor.desks.size > 12 { result == first }
-
-  office = first.office
-  if office.teams.size > max_teams_in_full or not small_floor.is_small(office.floor) {
-    return first
-  }
-
-  rank = rank_of(first, routine)
-  trials = Trials.exact(Seater { office, distances, routine })
-  fewest_lost = List.filled_by(office.teams.size, team => routine.fewest_lost_by(office, team))
-  var search = Search { routine, fewest_lost, best: first, rank, trials }
-  var draft = Draft(office, capacity.basic_limits(office), office.overlaps)
-  search.try_every_week(edit draft, 0, fewest_lost.sum(), edit rng)
-  if search.rank >= rank { return first }
-  search.round_off_and_trade_rooms(edit rng)
-  search.best
-}
-
-type Search {
-  routine: read Routine,
+pub type Search {
+  pub readonly routine: read Routine,
+  pub readonly best: Plan,
+  pub readonly rank: Rank,
+  pub readonly blank: Draft,  // It has no team placed.
+  pub readonly trials: Trials,
   fewest_lost: List<Int>,  // by team
-  best: Plan,
-  rank: Rank,
-  trials: Trials,
-  effort: Int = 0,
+  effort: Int = 0,         // The work on weeks. The trials count the work on days.
 }
   claim @rank.describes(@best, @routine)
 
-spec fn Search.follows(self, earlier: Search) -> Bool {
+pub fn Search.new(first: Plan, routine: Routine, take trials: Trials) -> Search {
+  claim identical(result.best, first) and identical(result.routine, routine)
+
+  office = first.office
+  Search {
+    routine,
+    best: first,
+    rank: rank_of(first, routine),
+    blank: Draft(office, capacity.basic_limits(office), office.overlaps),
+    trials,
+    fewest_lost: List.filled_by(office.teams.size, team => routine.fewest_lost_by(office, team)),
+  }
+}
+
+pub fn Search.total_effort(self) -> Int { @effort + @trials.effort }
+
+pub spec fn Search.follows(self, earlier: Search) -> Bool {
   identical(@routine, earlier.routine) and is_no_worse(@best, earlier.best, @routine)
 }
 
-// No week avoids the splits that are left, and none was found that's more even than the first. With
-// a saved plan, there may always be more to gain.
-fn Search.is_satisfied(self, first: Rank) -> Bool {
-  @routine.is_blank()
-    and @rank.splits <= @trials.unavoidable_splits
-    and @rank.crowding <= first.crowding
+// A team's turn to be placed, and its choices of days in the order that they're tried.
+pub data Turn { team: Size, options: List<Days> }
+
+// Places the teams in the order of `turns`, and seats each promising week. It stops early once it
+// has placed a team `max_steps` times, or seated `max_weeks`. Returns true if it reached neither
+// limit, and so has looked at every week.
+pub fn Search.try_weeks(
+  edit self,
+  turns: [Turn],
+  edit rng: Rng,
+  max_steps: Int = Int.max_value(),
+  max_weeks: Int = Int.max_value(),
+) -> Bool {
+  claim @follows(old self)
+
+  var round = Round { draft: @blank, steps_left: max_steps, weeks_left: max_weeks }
+  @explore(edit round, turns, @fewest_lost.sum(), edit rng)
+  not round.is_over()
 }
 
-// One look for a week that's worth seating. It places the teams in the order of `turns`.
-type Round { draft: Draft, turns: List<Turn>, steps_left: Int }
-type Turn { team: Size, options: List<Days> }
+type Round { draft: Draft, steps_left: Int, weeks_left: Int }
 
-// One team, often a split one, goes first and takes any days. The rest try the days that they have
-// before any others, so they move to make way for it, or to keep an overlap with it.
-fn draw_turns(plan: Plan, blank: Draft, edit rng: Rng) -> List<Turn> {
-  var turns = List<Turn>()
-  for team, current in plan.week {
-    var options = copy blank.options[team]
-    rng.shuffle(edit options)
-    options.sort_by(days => current.count(day => not days[Int(day)]))
-    turns.push(Turn { team, options })
+fn Round.is_over(self) -> Bool { @steps_left == 0 or @weeks_left == 0 }
+
+// Places the teams of the `turns` that are left. `lost` is the fewest days that a week can lose,
+// with the teams that are placed already.
+fn Search.explore(edit self, edit round: Round, turns: [Turn], lost: Int, edit rng: Rng) {
+  claim @follows(old self)
+
+  if @is_dead_end(round.draft, lost) { return }
+  turn = turns.first() else {
+    if not @is_promising(round.draft, lost) { return }
+    round.weeks_left -= 1
+    return @try_week(round.draft, edit rng)
   }
 
-  rng.shuffle(edit turns)
-  splits = plan.splits_on(Weekday.all[rng.below(5)])
-  leader = turns.find_where(turn => splits.any(split => split.team == turn.team)) else 0
-  turns.swap(0, leader)
-  rng.shuffle(edit turns[0].options)
-
-  // Teams that have no choice go before all of those, so that a clash with one shows at once.
-  turns.sorted_by(turn => turn.options.size > 1)
-}
-
-// Places the teams from `depth` on. Returns true as soon as the draft is a promising week. `lost`
-// is the fewest days that a week can lose, with the teams that are placed already.
-fn Search.find_promising(edit self, edit round: Round, depth: Size, lost: Int) -> Bool {
-  claim identical(@best, old @best) and identical(@routine, old @routine)
-
-  if @is_dead_end(round.draft, lost) { return false }
-  if depth == round.turns.size { return @is_promising(round.draft, lost) }
-
-  team = round.turns[depth].team
-  for at in 0..round.turns[depth].options.size {
-    if round.steps_left == 0 { break }
+  team = turn.team
+  for days in turn.options {
+    if round.is_over() { break }
     round.steps_left -= 1
     @effort += charges.placing_a_team(round.draft.limits.size, round.draft.partners[team].size)
-    days = round.turns[depth].options[at]
     round.draft.place(team, days)
     more_lost = @routine.lost_by(team, days) - @fewest_lost[team]
-    if @find_promising(edit round, depth + 1, lost + more_lost) { return true }
+    @explore(edit round, turns[1..], lost + more_lost, edit rng)
   }
 
   round.draft.place(team, none)
-  false
-}
-
-// Like `find_promising`, but it places the teams from `team` on, and tries each promising week.
-fn Search.try_every_week(edit self, edit draft: Draft, team: Size, lost: Int, edit rng: Rng) {
-  claim @follows(old self)
-
-  if @is_dead_end(draft, lost) { return }
-  if team == draft.choices.size {
-    if @is_promising(draft, lost) { @try_week(draft, edit rng) }
-    return
-  }
-
-  for days in copy draft.options[team] {
-    draft.place(team, days)
-    more_lost = @routine.lost_by(team, days) - @fewest_lost[team]
-    @try_every_week(edit draft, team + 1, lost + more_lost, edit rng)
-  }
-
-  draft.place(team, none)
 }
 
 // Placing more teams never frees a desk, or wins back a day or an overlap.
@@ -247,7 +134,7 @@ fn Search.try_week(edit self, draft: Draft, edit rng: Rng) {
   @keep_unless_worse(week, seating)
 }
 
-fn Search.round_off_and_trade_rooms(edit self, edit rng: Rng) {
+pub fn Search.round_off_and_trade_rooms(edit self, edit rng: Rng) {
   claim @follows(old self)
 
   seater = @trials.seater

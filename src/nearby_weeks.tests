@@ -1,3 +1,4 @@
+import ./plan { Seat }
 import ./samples { office_of, planted_plan }
 
 test "a team isn't moved to a day when its equipment is taken for another reason" {
