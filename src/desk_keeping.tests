@@ -1,4 +1,4 @@
-import ./floor
+import ./floor_file
 import ./samples { monday_score, office_of, plain_office, saved_of, stale_plan }
 import ./small_floor
 
@@ -29,7 +29,7 @@ test "the search does as well as trying every seating, on floors that allow both
   seed = u32(each(0..25))
   var rng = random.new(seed)
   var office = plain_office(List.filled_by(3, _ => rng.between(2, 4)), 5, 1)
-  office.floor = floor.read("a1 a2 a3 . a4 a5\nb1 b2 . b3 b4 b5\n. c1 ~ c2 . .")
+  office.floor = floor_file.read("a1 a2 a3 . a4 a5\nb1 b2 . b3 b4 b5\n. c1 ~ c2 . .")
   saved = stale_plan(office, seed)
   expect monday_score(office, saved, day => seat(day, 0, 10_000_000, edit rng).seating)
     == monday_score(office, saved, day => small_floor.seat(day).seating)

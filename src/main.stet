@@ -4,7 +4,7 @@
 import cli
 import io
 import system
-import ./floor
+import ./floor_file
 import ./input
 import ./office { Office }
 import ./plan { Plan, has_no_plan }
@@ -63,7 +63,7 @@ fn read_office(options: Options) -> Office {
   }
 
   sheet.check_staffed(people) catch e { fail mistake_in(options.teams, e) }
-  map = floor.read(floor_text) catch e { fail mistake_in(options.floor, e) }
+  map = floor_file.read(floor_text) catch e { fail mistake_in(options.floor, e) }
   Office { floor: map, teams: sheet.teams, people, overlaps: sheet.overlaps }
 }
 

@@ -1,8 +1,8 @@
-import ./floor as floors
+import ./floor_file
 
 // Desks 0 to 2 are on the first row, and 3 to 5 on the second.
 fn patches_among(desks: [Size]) -> List<List<Size>> {
-  find(floors.read("a1 b1 . c1\nd1 e1 ~ f1"), desks).map(patch => patch.sorted())
+  find(floor_file.read("a1 b1 . c1\nd1 e1 ~ f1"), desks).map(patch => patch.sorted())
 }
 
 expect patches_among([]).is_empty()

@@ -1,7 +1,8 @@
 // Offices for the tests of other modules, and slow models of what can be seated, and how well.
 import random { Rng }
 import ./distances { Distances }
-import ./floor
+import ./floor { Floor }
+import ./floor_file
 import ./office { Office, Overlap, Person, Team, Weekday }
 import ./patches
 import ./plan { Plan, Seat }
@@ -14,7 +15,7 @@ import ./workday { Seating, Workday }
 pub fn office_of(teams: Str, roster: Str, map: Str) -> Office {
   sheet = sheets.read_teams("team,days,required,meets\n{teams}")
   people = sheets.read_roster("name,team,needs\n{roster}", sheet.teams)
-  Office { floor: floor.read(map), teams: sheet.teams, people, overlaps: sheet.overlaps }
+  Office { floor: floor_file.read(map), teams: sheet.teams, people, overlaps: sheet.overlaps }
 }
 
 pub fn saved_of(rows: Str) -> Saved { sheets.read_saved("name,team,Mon,Tue,Wed,Thu,Fri\n{rows}") }
@@ -193,7 +194,7 @@ pub fn office_with_rooms(team_sizes: [Int], room_widths: [Int], depth: Int) -> O
     map.add("\n")
   }
 
-  office.floor = floor.read(map)
+  office.floor = floor_file.read(map)
   office
 }
 
@@ -239,12 +240,12 @@ pub fn planted_plan(seed: u32, desk_count: Size) -> Plan {
   Plan.of(office, week, seating) else panic("the office was made to fit the plan")
 }
 
-fn equipped_row(desk_count: Size, edit rng: Rng) -> floor.Floor {
+fn equipped_row(desk_count: Size, edit rng: Rng) -> Floor {
   desks = List.filled_by(desk_count, desk => "d{desk}")
   var map = desks.join(" ")
   for item in 0..rng.between(2, 6) {
     map.add("\nitem{item}: {rng.sample(desks, rng.between(1, desk_count / 5)).join(" ")}")
   }
 
-  floor.read(map)
+  floor_file.read(map)
 }

@@ -1,4 +1,4 @@
-import ./floor
+import ./floor_file
 import ./patches
 import ./samples { monday_score, office_with_rooms, plain_office, saved_of, stale_plan }
 import ./saved { Saved }
@@ -23,7 +23,7 @@ fn office_with_own_rooms(seed: u32) -> Office {
     )
   }
 
-  rooms = floor.read("{map}\ne1 . e2 e3 . . . .")
+  rooms = floor_file.read("{map}\ne1 . e2 e3 . . . .")
   sizes = patches.find(rooms, List.filled_by(rooms.desks.size, desk => Size(desk)))
     .map(room => max(room.size - rng.below(3), 1))
   Office { ..plain_office(rng.sample(sizes, sizes.size - rng.below(2)), 5, 1), floor: rooms }

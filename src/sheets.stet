@@ -1,7 +1,7 @@
 // Reads the files that come from a spreadsheet: the teams, the roster and a saved plan.
 import csv
 import unicode
-import ./floor
+import ./desk_name
 import ./input { Mistake }
 import ./office { DayCount, Overlap, Person, Team, Weekday }
 import ./saved { Entry, Saved }
@@ -59,7 +59,7 @@ fn read_desk(row: Row, day: Weekday, edit line_by_desk: Map<(Weekday, Text), Int
   cell = row.cell(day.short.lower_ascii())
   if cell.is_empty() { return none }
   name = input.read_name(cell, "desk's name", row.line)
-  if not floor.is_desk_name(name) {
+  if desk_name.flaw_in(name) is not none {
     fail row.mistake("\"{name}\" isn't one desk's name (leave the cell empty for a day at home)")
   }
 

@@ -1,4 +1,5 @@
 import random
+import ./floor_file
 import ./samples { office_of }
 
 const team_header = "team,days,required,meets\n"
@@ -152,6 +153,6 @@ test "a day's cell is accepted exactly if a map could have that one desk" (seed:
   parts = ["a", "É", "7", "\u{663}", "-", "_", ".", "~", "|", "/", " ", "\u{200b}", "\u{a8}"]
   for _ in 0..rng.between(1, 4) { cell.add(parts[rng.below(parts.size)]) }
   if cell.is_blank() { return }
-  is_desk = (floor.read(cell).rows == [[:desk(0)]]) catch _ { false }
+  is_desk = (floor_file.read(cell).rows == [[:desk(0)]]) catch _ { false }
   expect (saved_mistake("{plan_header}Ann,A,{cell},,,,") == "none") == is_desk
 }
