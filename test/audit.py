@@ -2,9 +2,9 @@
 """Runs the built program on companies of 200 people and 120 desks, and checks what it prints
 against the input files alone, as a careful office manager would."""
 import random
-from pathlib import Path
 
-from auditor import DAYS, Office, Report, run, write_office
+from auditor import DAYS, Office, Report
+from harness import EXAMPLE, run, write_office
 
 
 def audit(folder):
@@ -36,9 +36,8 @@ def company(name, sizes, day_counts, partner_count, walls=()):
     return write_office(name, teams, roster, floor)
 
 
-example = Path(__file__).resolve().parent.parent / "example"
-assert audit(example) == (1, 0)
-assert run(example).stdout == run(example).stdout
+assert audit(EXAMPLE) == (1, 0)
+assert run(EXAMPLE).stdout == run(EXAMPLE).stdout
 
 sizes = [22, 18, 14, 13, 7, 10, 11, 9, 24, 20, 12, 10, 5, 8, 6, 11]
 assert audit(company("every-desk-every-day", sizes, [3], 2)) == (0, 0)

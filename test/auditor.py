@@ -1,44 +1,14 @@
 """Checks what the built program prints against the input files alone, as a careful office manager
 would. The scripts beside this one share it."""
 import csv
-import os
 import re
-import subprocess
-from pathlib import Path
+
+from harness import FILES
 
 DAYS = ["Monday", "Tuesday", "Wednesday", "Thursday", "Friday"]
-FILES = ["teams.csv", "roster.csv", "floor.txt"]
 IS_BEST = "No other week misses fewer."
 MAY_NOT_BE_BEST = "There were too many weeks to try them all, so another --seed might miss fewer."
 SAVED_FIRST = "Saved days came first, so a run without --keep might miss fewer."
-PLAN_HEADER = ["name", "team"] + [day[:3] for day in DAYS]
-
-
-def write_office(name, teams, roster, floor):
-    """Takes the lines of the three files, without the headers, and returns their new folder."""
-    folder = Path(name)
-    folder.mkdir()
-    contents = [["team,days,required,meets"] + teams, ["name,team,needs"] + roster, floor]
-    for file, lines in zip(FILES, contents):
-        (folder / file).write_text("\n".join(lines) + "\n", encoding="utf-8")
-    return folder
-
-
-def read_plan(path):
-    """Returns the rows of a saved plan, each as a name, a team and five desks."""
-    header, *rows = csv.reader(path.read_text("utf-8").splitlines())
-    assert header == PLAN_HEADER
-    return rows
-
-
-def write_plan(path, rows):
-    with path.open("w", encoding="utf-8", newline="") as file:
-        csv.writer(file).writerows([PLAN_HEADER] + rows)
-
-
-def run(folder, seed=1, options=()):
-    command = [os.environ["PROGRAM"], "--seed", str(seed)] + [folder / name for name in FILES]
-    return subprocess.run([*command, *options], capture_output=True, encoding="utf-8")
 
 
 def key(name):

@@ -4,7 +4,8 @@ Each is made from a known week, so "no plan exists" or "No other week misses few
 If the searches get good enough to solve one, make it harder."""
 import random
 
-from auditor import MAY_NOT_BE_BEST, Office, Report, run, write_office
+from auditor import MAY_NOT_BE_BEST, Office, Report
+from harness import run, write_office
 
 DESKS = 40
 

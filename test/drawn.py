@@ -4,11 +4,10 @@ for one person and sloppy spelling. It audits each report, and compares each ans
 every week. For a longer run, give it the number of offices."""
 import itertools
 import random
-import sys
-from collections import Counter
 from functools import cache
 
-from auditor import DAYS, IS_BEST, Office, Report, run, write_office
+from auditor import DAYS, IS_BEST, Office, Report
+from harness import check_seeds, number_given, run, write_office
 
 TEAMS = ["Design", "Desktop", "Sales East", "Été", "R&D"]
 EQUIPMENT = ["lamp", "standing desk", "arm", "dual monitors"]
@@ -128,13 +127,4 @@ def check(seed):
     return kinds
 
 
-seen = Counter()
-for seed in range(int(sys.argv[1]) if len(sys.argv) > 1 else 150):
-    try:
-        seen.update(check(seed))
-    except Exception as error:
-        error.add_note(f"in office-{seed}")
-        raise
-
-# Drawing that came up with only easy offices would pass, and show nothing.
-assert len(seen) == 7 and min(seen.values()) >= 5, seen
+check_seeds(check, range(number_given(150)), kind_count=7)

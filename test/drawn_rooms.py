@@ -4,11 +4,11 @@ size, but each could have a room of its own, so none may be split. The moves are
 seating. For a longer run, give it the number of offices."""
 import itertools
 import random
-import sys
 from collections import Counter
 from functools import cache
 
-from auditor import Office, Report, run, write_office, write_plan
+from auditor import Office, Report
+from harness import check_seeds, number_given, run, write_office, write_plan
 
 
 def draw_floor(rng, room_count):
@@ -81,7 +81,8 @@ def fewest_moves(office, kept):
     return from_room(0, tuple(headcounts))
 
 
-def check(seed, room_count):
+def check(seed):
+    room_count = [2, 3, 4, 4, 5, 6, 10, 30][seed % 8]
     folder, kept = draw_office(seed, room_count)
     office = Office(folder)
     report = Report(office, run(folder, seed, ["--keep", folder / "plan.csv"]), kept)
@@ -90,10 +91,4 @@ def check(seed, room_count):
         assert report.moves == fewest_moves(office, kept), (report.moves, fewest_moves(office, kept))
 
 
-if __name__ == "__main__":
-    for seed in range(int(sys.argv[1]) if len(sys.argv) > 1 else 64):
-        try:
-            check(seed, room_count=[2, 3, 4, 4, 5, 6, 10, 30][seed % 8])
-        except Exception as error:
-            error.add_note(f"in office-{seed}")
-            raise
+check_seeds(check, range(number_given(64)))

@@ -4,10 +4,12 @@ each run, and compares its plan with every week and every seating. For a longer 
 to multiply the count of offices by."""
 import os
 import random
-import sys
+from functools import partial
 
-from auditor import Office, Report, run, write_office, write_plan
-from drawn_keep import Model, draw_person, draw_team, score_of
+from auditor import Office, Report
+from drawing import draw_person, draw_team
+from harness import check_seeds, number_given, run, write_office, write_plan
+from model import Model, score_of
 
 ITEMS = ["lamp", "arm", "phone"]
 
@@ -88,12 +90,6 @@ def check(draw, seed):
 
 
 # Few offices defeat a search that relies on luck, so the first three ranges begin at one that does.
-if __name__ == "__main__":
-    ranges = [(full_day, 74, 60), (free_week, 44, 2), (shuffled_week, 44, 1), (mixed_week, 0, 20)]
-    for draw, first, count in ranges:
-        for seed in range(first, first + count * (int(sys.argv[1]) if len(sys.argv) > 1 else 1)):
-            try:
-                check(draw, seed)
-            except Exception as error:
-                error.add_note(f"in {draw.__name__}-{seed}")
-                raise
+ranges = [(full_day, 74, 60), (free_week, 44, 2), (shuffled_week, 44, 1), (mixed_week, 0, 20)]
+for draw, first, count in ranges:
+    check_seeds(partial(check, draw), range(first, first + count * number_given(1)), draw.__name__)

@@ -4,13 +4,11 @@ import random
 import time
 from pathlib import Path
 
-from auditor import FILES, Office, Report, read_plan, run, write_office, write_plan
+from auditor import Office, Report
+from harness import EXAMPLE, example_lines, read_plan, run, write_office, write_plan
 
-example = Path(__file__).resolve().parent.parent / "example"
-teams, roster, floor = ((example / name).read_text("utf-8").splitlines() for name in FILES)
-teams, roster = teams[1:], roster[1:]
-
-first = Report(Office(example), run(example, options=["--save", "plan.csv"]))
+teams, roster, floor = example_lines()
+first = Report(Office(EXAMPLE), run(EXAMPLE, options=["--save", "plan.csv"]))
 saved = read_plan(Path("plan.csv"))
 assert saved == first.rows
 

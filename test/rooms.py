@@ -1,7 +1,8 @@
 #!/usr/bin/env python3
 """Runs the built program on companies of 200 people and 120 desks in walled rooms, where the choice
 of days decides whether teams can sit together."""
-from auditor import Office, Report, run, write_office
+from auditor import Office, Report
+from harness import run, write_office
 
 
 def rooms(widths, depth):

@@ -3,7 +3,8 @@
 scarce at once. Each is made from a known plan."""
 import random
 
-from auditor import DAYS, Office, Report, run, write_office
+from auditor import DAYS, Office, Report
+from harness import run, write_office
 
 
 def company(name, seed, team_sizes, kinds, need_chance, meeting_chance):

@@ -3,12 +3,10 @@
 with what --team prints. It tries the example's 200 people, and small offices that are drawn at
 random. For a longer run, give it the number of offices."""
 import random
-import sys
-from collections import Counter
-from pathlib import Path
 
-from auditor import DAYS, FILES, Office, Report, key, read_plan, run, write_office, write_plan
-from drawn_keep import draw_offices, edit
+from auditor import DAYS, Office, Report, key
+from drawing import draw_offices, edit
+from harness import check_seeds, example_lines, number_given, read_plan, run, write_office, write_plan
 
 
 def cut(report, sections, team, kept):
@@ -81,10 +79,7 @@ def check_drawn(seed):
     return kinds | check_short_reports(later, seed, edit(rng, read_plan(earlier / "saved.csv")))
 
 
-example = Path(__file__).resolve().parent.parent / "example"
-teams, roster, floor = ((example / name).read_text("utf-8").splitlines() for name in FILES)
-teams, roster = teams[1:], roster[1:]
-
+teams, roster, floor = example_lines()
 first = write_office("example", teams, roster, floor)
 assert check_short_reports(first) == {"MISSED OVERLAPS"}
 
@@ -93,13 +88,4 @@ second = write_office("hire", teams, roster[1:] + ["New Hire,Legal,"], floor)
 kinds = check_short_reports(second, seed=2, kept=read_plan(first / "saved.csv"))
 assert kinds == {"MISSED OVERLAPS", "CHANGES"}
 
-seen = Counter()
-for seed in range(int(sys.argv[1]) if len(sys.argv) > 1 else 40):
-    try:
-        seen.update(check_drawn(seed))
-    except Exception as error:
-        error.add_note(f"in earlier-{seed} and later-{seed}")
-        raise
-
-# Drawing that came up with only easy offices would pass, and show nothing.
-assert len(seen) == 3 and min(seen.values()) >= 5, seen
+check_seeds(check_drawn, range(number_given(40)), kind_count=3)
