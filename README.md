@@ -1,18 +1,37 @@
 # Office Days and Desks
 
-`desks` picks in-office weekdays for teams that share too few desks, so that collaborators overlap,
-and seats each team in a connected patch. It prints the week, the overlaps that it couldn't arrange,
-any team that it had to split, a floor map for each day, and everyone's desks.
+`desks` is for an office manager whose company has more people than desks. You give it the teams, a
+roster and a map of the floor. It picks each team's weekdays in the office, so that teams that work
+together overlap, and it seats each team in one connected patch of desks.
 
-    stet build -o tmp/desks
-    tmp/desks example/teams.csv example/roster.csv example/floor.txt
+## Making a plan
 
-That example has 200 people and 120 desks, and takes about a second. A floor that makes splits hard
+Build the program, and run it on the example's three files. Every command on this page runs from the
+project's top folder. What follows a command is part of what it prints.
+
+    $ stet build -o tmp/desks
+    $ tmp/desks example/teams.csv example/roster.csv example/floor.txt
+    MISSED OVERLAPS: 1 of 30
+    Finance and Legal: the days that they asked for have none in common
+    No other week misses fewer.
+
+    SPLIT TEAMS: 0
+
+The report has the week, the overlaps that couldn't be arranged, any team that had to be split, a
+floor map for each day, and everyone's desks. [The three files](#the-three-files) says how to write
+your own.
+
+The example has 200 people and 120 desks, and takes about a second. A floor that makes splits hard
 to avoid, or scores of tiny teams, takes several. If most people need scarce equipment, of many
-kinds, it can take minutes. The same files always give the same plan, and `--seed 2` asks for
-another.
+kinds, or hundreds of teams all hope to meet, it can take minutes.
+
+The same files always give the same plan, and `--seed 2` asks for another. In a large office,
+another seed may avoid a split, or move fewer people from a saved plan. The report doesn't say when
+it would, so try a few.
 
 ## Which week it chooses
+
+It compares plans in this order:
 
 1. The fewest missed overlaps.
 2. Then the fewest splits, as SPLIT TEAMS counts them: one for each team on each day.
@@ -28,19 +47,38 @@ best plan on every seed, which may take up to five seconds.
 
 ## Keeping a plan
 
-    tmp/desks teams.csv roster.csv floor.txt --save plan.csv
-    tmp/desks teams.csv roster.csv floor.txt --keep plan.csv --save plan.csv
-
 `--save` also writes the plan as CSV, with a desk in each day's cell, or nothing for a day at home.
-Only a run that exits with 0 changes the file, and it can't be one of the three files.
 
+    $ tmp/desks example/teams.csv example/roster.csv example/floor.txt --save tmp/plan.csv
+    $ head -2 tmp/plan.csv
     name,team,Mon,Tue,Wed,Thu,Fri
-    Ann,Design,,A1,,A1,
+    Ines Diaz,Platform,,A02,E05,C15,
 
-`--keep` starts from such a file, which you may edit. A name that's given twice, a desk that's given
-twice on one day, or a cell that couldn't be a desk's name is refused. People, teams and desks that
-no longer exist aren't mistakes, and today's three files always outrank it. People are matched by
-name, and it chooses by:
+Only a run that exits with 0 changes the file. `--save` refuses to overwrite one of the three files,
+but it replaces any other without asking, even one that isn't a plan. It also drops any column that
+you added to the plan, such as notes.
+
+`--keep` starts from a saved plan, and changes as little as it can. The report gains a section that
+says whom to tell. Here Operations hires someone, and Kai Diaz leaves:
+
+    $ grep -v "Kai Diaz" example/roster.csv > tmp/roster.csv
+    $ echo "Nia Cole,Operations," >> tmp/roster.csv
+    $ tmp/desks example/teams.csv tmp/roster.csv example/floor.txt --keep tmp/plan.csv
+    CHANGES: 3
+    Omar Novak: Mon A10 to D11
+    Nia Cole: new
+    Kai Diaz: left
+
+A day that's lost or gained is shown as `Tue A2 to home` or `Wed home to B1`.
+
+You may edit the file, but take care with a spreadsheet. It may turn desk `3.10` into `3.1`, or `02`
+into `2`, and that desk then counts as gone, with no warning. It may also take a name such as `=1+1`
+for a formula, since names are saved just as they are.
+
+A name that's given twice, a desk that's given twice on one day, or a cell that couldn't be a desk's
+name is refused. People, teams and desks that no longer exist aren't mistakes, and today's three
+files always outrank the saved plan. People are matched by name, and plans are compared in this
+order:
 
 1. The fewest lost days: saved days on which someone is no longer in.
 2. Then the fewest missed overlaps.
@@ -50,18 +88,13 @@ name, and it chooses by:
 
 But a day that has exactly its saved people, in their saved teams, whose saved desks all still exist
 and have what they need, is seated as it was saved, even with a split. So the same three files give
-the same plan back, on any seed. The report gains a section that says whom to tell:
-
-    CHANGES: 3
-    Bo: Mon A2 to A3, Tue A2 to home, Wed home to B1
-    Cy: new
-    Di: left
+the same plan back, on any seed.
 
 The effort is bounded, so an office of more than five teams or 12 desks may lose a day, miss an
 overlap, keep a split or move someone where another plan wouldn't, mostly after a large change. For
-200 people, one hire takes under a second, and a plan that's badly out of date about five. If it
-finds no week near the saved one, it first looks for one just as it does without `--keep`, and so
-takes as long as that too.
+200 people, one hire usually takes under a second, or a second or two if it overfills a day. A plan
+that's badly out of date takes about five. If it finds no week near the saved one, it first looks
+for one just as it does without `--keep`, and so takes as long as that too.
 
 In an office of any size, no team is split on a day when nobody who is in needs equipment and each
 team could have a room of its own, unless that day is seated as it was saved. A room is any connected
@@ -69,19 +102,32 @@ group of desks. So one hire may make whole teams trade rooms, with as few moves 
 
 ## One team's part
 
-    tmp/desks teams.csv roster.csv floor.txt --team Design
-
 `--team` prints a short report in place of the long one, ready to paste into a message. It has the
 team's days, and then each of its people's desks, in the roster's order. A team that never comes in
 has `no days` on each line.
 
-    TEAM Design: Tue, Thu
-    Ann: Tue A1, Thu A3
-    Bo: Tue A2, Thu A4
+    $ tmp/desks example/teams.csv example/roster.csv example/floor.txt --team Legal
+    TEAM Legal: Fri
+    Dev Silva: Fri E16
+    Wen Abbott: Fri D15
+    Quinn Haddad: Fri E15
+    Kai Diaz: Fri D14
+    Mateo Diaz: Fri D16
 
 If the team misses an overlap or is split, MISSED OVERLAPS or SPLIT TEAMS follows, with just its own
 lines. With `--keep`, CHANGES comes last, even if its count is 0. It has just those who are now in the
-team, and those who have left the roster and were saved in it.
+team, and those who have left the roster and were saved in it. So someone who changes teams has no
+line in the old team's short report, and you have to tell that team yourself.
+
+Print every team's short report before you save over the kept plan. Once it's saved, there's nothing
+left to differ from, and the later reports say `CHANGES: 0`, as the last command here does.
+
+    $ tmp/desks example/teams.csv tmp/roster.csv example/floor.txt --keep tmp/plan.csv --team Legal
+    CHANGES: 1
+    Kai Diaz: left
+    $ tmp/desks example/teams.csv tmp/roster.csv example/floor.txt --keep tmp/plan.csv --save tmp/plan.csv
+    $ tmp/desks example/teams.csv tmp/roster.csv example/floor.txt --keep tmp/plan.csv --team Legal
+    CHANGES: 0
 
 The name matches whatever its case and spacing, and one that no team has exits with 2. The whole
 office is still planned, just as it is without `--team`, and `--save` still writes all of it.
@@ -107,6 +153,10 @@ items, since a comma in the name of equipment is refused, here and on the map.
     Di,Sales,standing desk
     Ed,Sales,
     Flo,Legal,
+
+In any of the CSV files, a quote that opens a cell runs to the next quote, even over line ends. So a
+stray one can hide people. If Ann's note is `"tall` and Bo's, on the next line, is `27"`, Bo's row
+becomes part of Ann's note, and he gets no desk and no warning.
 
 **floor.txt** draws the desks by name, in rows of equal length. Desks are neighbors if they're side by
 side or one above the other, or if there's nothing between them but `~`, an aisle that people can talk
@@ -138,6 +188,12 @@ Each day's map shows the same grid with a team's tag on each desk, or `___` wher
     DES  ___  ~  ___
     DES  LEG  .  .
 
+A tag is made from a team's name, with a number added if another team has it already. So it can look
+like another team's: with Team 1 to Team 13, Team 10 is `T12`. The table at the top of the report
+says whose each tag is.
+
+## Exit codes
+
 | Exit code | Meaning |
 |-|-|
 | 0 | A plan was printed. It may list missed overlaps or split teams. |
@@ -147,21 +203,21 @@ Each day's map shows the same grid with a team's tag on each desk, or `___` wher
 | 4 | The search found no plan, but couldn't rule one out. |
 | 141 | Whatever was reading the output stopped, as `head` does. |
 
-## How sure is it?
+## What is proved, and what is only tested
 
 The proofs start from the teams, the roster, the map's grid and any saved plan as they were read. They
 stop at the plan and its lists, such as the list of split teams. So reading the files, telling which
 spellings are the same name, and putting the right lists into the report and into words are only
 tested. The proofs don't rule out a crash, or a run that never ends.
 
-**Checked on every run,** with or without `--keep`, before anything is printed. It's proved that the
-report is made from a plan for your office that has passed the check, and that the check passes
-exactly the plans in which:
+**Three rules are checked on every run,** with or without `--keep`, before anything is printed. It's
+proved that the report is made from a plan for your office that has passed the check, and that the
+check passes exactly the plans in which:
 - everyone due in has exactly one desk, and no desk has two people
 - everyone's desk has all the equipment that they need
 - each team is in on its required weekdays, and for exactly its number of days
 
-**Proved,** for an office of any size.
+**These are proved,** for an office of any size.
 
 Of a run:
 - When it's asked for a plan, it exits with 0 only if it has printed the whole report, long or short.
@@ -207,31 +263,33 @@ With `--team`:
 
 The claims are beside the code, and src/proofs/ has the longer arguments about the searches.
 
-**Only tested:**
-- Reading the files, and turning the plan and those lists into text. Scripts check the printed report
-  against the files, for five companies of 200 people and 120 desks (test/audit.py), and for small
-  offices that are drawn at random, with odd floors and several needs for one person (test/drawn.py).
-- That any line between two rows separates them, and that a row that ends with a colon is refused.
-- That a short report's text has the long one's days and desks, and that `--save` writes the same
-  bytes with it. test/short.py compares them for every team of the example, and of drawn offices.
-- The reasons that are given for a missed overlap or for having no plan.
-- That a plan is found at all, and that a chosen week then gets its desks. Small offices are compared
+**These are only tested:**
+- The files are read correctly, and the plan and those lists are put into the right words. Scripts
+  check the printed report against the files, for five companies of 200 people and 120 desks
+  (test/audit.py), and for small offices that are drawn at random, with odd floors and several needs
+  for one person (test/drawn.py).
+- Any line between two rows separates them, and a row that ends with a colon is refused.
+- A short report has the long one's days and desks, and `--save` writes the same bytes with it.
+  test/short.py compares them for every team of the example, and of drawn offices.
+- The reasons that are given for a missed overlap, or for having no plan, are the right ones.
+- A plan is found if there is one, and a chosen week then gets its desks. Small offices are compared
   with trying every week. A large one with scarce equipment may exit with 4 though it has a plan, as
   one in test/cut_short.py does.
-- Exit codes 2, 3, 4 and 141.
-- What `--save` writes, and that a save that fails at any one step leaves the old file.
-- That a plan that's saved and kept comes back the same, and that a day that's just as it was saved
-  keeps its seats.
-- How close a plan stays to the saved one. Offices of up to nine desks that have drifted from their
+- Exit codes 2, 3, 4 and 141 mean what the table says.
+- `--save` writes the right rows, and a save that fails at any one step leaves the old file.
+- A plan that's saved and kept comes back the same, and a day that's just as it was saved keeps its
+  seats.
+- A plan stays close to the saved one. Offices of up to nine desks that have drifted from their
   saved plans are compared with every week and every seating (test/drawn_keep.py). test/keep.py adds
   a hire to each of the example's teams, which costs no day, no split and at most three moves, and
   times each run.
-- That no team is split if each could have a room. With `--keep`, test/drawn_rooms.py tries offices
-  of up to 30 rooms, and compares the moves with every seating for those of up to ten.
-- How good a plan is. Offices of up to five teams and 12 desks are timed, and compared with every
-  week and every seating, with and without `--keep` (test/drawn_small.py). test/rooms.py has two
-  large ones with walled rooms. There each search stops after a fixed amount of work, so a large
-  office may get a missed overlap or a split that some other plan avoids.
+- No team is split if each could have a room. With `--keep`, test/drawn_rooms.py tries offices of up
+  to 30 rooms, and compares the moves with every seating for those of up to ten.
+- A small office gets the best plan. Offices of up to five teams and 12 desks are timed, and compared
+  with every week and every seating, with and without `--keep` (test/drawn_small.py). test/rooms.py
+  has two large ones with walled rooms. There each search stops after a fixed amount of work, so a
+  large office may get a missed overlap or a split that some other plan avoids.
+- The commands on this page print what's shown (test/readme.py).
 
 Nothing limits the time of a whole run. The search for a week starts again whenever its week turns
 out to be short of some mix of equipment.
